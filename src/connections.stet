@@ -6,6 +6,10 @@ pub data Slot { card: Number, timeslot: Number }
 
 pub Slot is Ordered
 
+pub Slot is Shown {
+  fn text(self) -> Text { "{@card}/{@timeslot}" }
+}
+
 // A connection is two-way. Its ends are kept in order, so that it has just one spelling, and `==`
 // says whether two connections are the same.
 pub data Connection { low: Slot, high: Slot } where low < high

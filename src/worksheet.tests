@@ -1,0 +1,71 @@
+test "a consistent table is shown as it was typed, below the header" {
+  expect Worksheet("2/7  1/3 # bank\n\n1/4 2/8").marked_text() == """
+    #>> Edit the node's cross-connect table.
+    #>> Write one connection on each line, as two slots: CARD/TIMESLOT CARD/TIMESLOT
+    #>> Save and quit to check the table. To cancel, delete everything and save.
+    #>> # starts a comment, which is kept. Text after #>> is the tool's, and isn't.
+    2/7  1/3 # bank
+
+    1/4 2/8
+
+    """
+}
+
+test "errors are marked on their lines, and name other lines by the editor's numbers" {
+  sheet = Worksheet("1/1 2/1\n1/2 2/2\n2/1 1/1 # again\n1/3\n")
+  expect sheet.accepted is none
+  expect sheet.marked_text() == """
+    #>> NOT ACCEPTED: 5 errors, starting on line 5. To give up, quit with no change.
+    #>> Write one connection on each line, as two slots: CARD/TIMESLOT CARD/TIMESLOT
+    #>> Save and quit to check the table. To cancel, delete everything and save.
+    #>> # starts a comment, which is kept. Text after #>> is the tool's, and isn't.
+    1/1 2/1  #>> ERROR: slot 1/1 is also used on line 7; slot 2/1 is also used on line 7
+    1/2 2/2
+    2/1 1/1 # again  #>> ERROR: slot 1/1 is also used on line 5; slot 2/1 is also used on line 5
+    1/3  #>> ERROR: expected two slots, as in 1/3 2/7
+
+    """
+}
+
+test "a line that's mended loses its mark, and so does the line that it clashed with" {
+  shown = Worksheet("1/1 2/1\n1/1 2/2\n").marked_text()
+  mended = Worksheet(shown.replace("1/1 2/2", "1/2 2/2"))
+  expect mended.accepted is not none
+  expect mended.typed == "1/1 2/1\n1/2 2/2\n"
+  expect not mended.marked_text().contains("ERROR")
+}
+
+test "a connection that's typed above the header, or in front of one of its lines, counts" {
+  sheet = Worksheet("1/1 2/1\n1/2 2/2{Worksheet("").marked_text()}")
+  expect sheet.typed == "1/1 2/1\n1/2 2/2\n"
+}
+
+table Piece | text: Str {
+  first     | "1/1"
+  second    | "2/1"
+  third     | "3/1"
+  space     | " "
+  tab       | "\t"
+  comment   | "#"
+  arrow     | "> "
+  word      | "Zürich"
+  line_end  | "\n"
+}
+
+test "reopening never loses or changes what was typed" (pieces: List<Piece>) {
+  typed = pieces.map(piece => piece.text).join("") + "\n"
+  sheet = Worksheet(typed)
+  expect sheet.typed == typed
+  expect Worksheet(sheet.marked_text()).typed == typed
+  expect sheet.marked_text().contains("ERROR") == (sheet.accepted is none)
+}
+
+test "a worksheet that's closed with no change is the same worksheet" (text: Text) {
+  sheet = Worksheet(text)
+  expect Worksheet(sheet.marked_text()).typed == sheet.typed
+}
+
+test "that's so with odd line endings and byte-order marks too" {
+  sheet = Worksheet(each("1/1 2/1\r\r\n", "oops\r\r\n", "1/1 2/1\r", "#>>\n\u{feff}1/1 2/1\n"))
+  expect Worksheet(sheet.marked_text()).typed == sheet.typed
+}

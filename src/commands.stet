@@ -72,6 +72,16 @@ pub fn plan(current: Table, wanted: Table) -> List<Command> {
   commands
 }
 
+// The commands as the craft terminal takes them, one on each line.
+pub fn script(commands: [Command]) -> Text {
+  var text = ""
+  for command in commands {
+    text.add("{command.action.name} {command.connection.low} {command.connection.high}\n")
+  }
+
+  text
+}
+
 // However far the technician gets with pasting, no slot carries two connections.
 pub proof fn no_slot_is_ever_shared(current: Table, wanted: Table, pasted: Size) {
   require pasted <= plan(current, wanted).size

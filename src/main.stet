@@ -1,4 +1,4 @@
-// xconnect TABLE
+// xconnect TABLE [--resume DRAFT]
 //
 // Standard output gets nothing but commands, so that all of it can be pasted.
 must be proved
@@ -15,9 +15,10 @@ import ./worksheet { Worksheet }
 // Opens a node's cross-connect table in your editor, and prints the commands for your changes.
 data Options {
   current: cli.File,  // the node's current table, which is never changed
+  resume: cli.File?,  // start the editor with this draft in place of TABLE
 }
 
-Options is cli.Cli { current as "TABLE" }
+Options is cli.Cli { current as "TABLE", resume as "--resume DRAFT" }
 
 table Exit     | code: u8 {
   not_accepted | 1
@@ -25,7 +26,8 @@ table Exit     | code: u8 {
   output_lost  | 3
 }
 
-type Failure { exit: Exit, message: Text }
+// `draft` is a file that already holds the technician's latest edits.
+type Failure { exit: Exit, message: Text, draft: Path? = none }
 
 fn read_text(path: Path) -> Text {
   io.read_text(path) catch e { fail Failure { exit: :cannot_start, message: e.unquoted() } }
@@ -43,8 +45,8 @@ fn parse_current(text: Str, name: Str) -> Table {
   }
 }
 
-fn not_accepted(reason: Str) -> Failure {
-  Failure { exit: :not_accepted, message: "no commands: {reason}" }
+fn not_accepted(reason: Str, draft: Path? = none) -> Failure {
+  Failure { exit: :not_accepted, message: "no commands: {reason}", draft }
 }
 
 fn describe(status: exec.ExitStatus) -> Text {
@@ -60,7 +62,8 @@ fn edit_table(edit sheet: Worksheet) -> Table {
     fail match e {
       editing.Stopped(:canceled) => not_accepted("the edit was canceled")
       editing.Stopped(:gave_up) => not_accepted("the table was closed with its errors unchanged")
-      editing.Stopped(:editor_failed(status)) => not_accepted("the editor {describe(status)}")
+      editing.Stopped(:editor_failed(status, draft)) =>
+        not_accepted("the editor {describe(status)}", draft)
       editing.Stopped(:no_editor) => Failure {
         exit: :cannot_start,
         message: "set VISUAL or EDITOR to your editor, as in EDITOR=vi",
@@ -78,17 +81,35 @@ fn print_commands(current: Table, wanted: Table) {
   }
 }
 
+// If there's nowhere to save the edits, the screen is the last place that they can be copied from.
+fn keep_edits(sheet: Worksheet, failure: Failure) -> Failure {
+  draft = editing.save_draft(sheet) catch e {
+    lost = "your edits couldn't be saved ({e.unquoted()}), so here they are:\n{sheet.typed}"
+    return Failure { ..failure, message: "{failure.message}\nxconnect: {lost.trim_end()}" }
+  }
+
+  Failure { ..failure, draft }
+}
+
 fn run(options: Options) {
   exported = read_text(options.current.path())
   current = parse_current(exported, options.current.text())
-  var sheet = Worksheet(exported)
-  print_commands(current, edit_table(edit sheet))
+  opened = Worksheet(if options.resume is some(draft) { read_text(draft.path()) } else { exported })
+  var sheet = copy opened
+  print_commands(current, edit_table(edit sheet)) catch failure {
+    has_unsaved_edits = failure.draft is none and sheet.typed != opened.typed
+    fail if has_unsaved_edits { keep_edits(sheet, failure) } else { failure }
+  }
 }
 
 fn main() -> u8 {
   options = cli.read<Options>("xconnect") catch e { return cli.report(e) }
   run(options) catch failure {
     io.print_error("xconnect: {failure.message}")
+    if failure.draft is some(draft) {
+      io.print_error("xconnect: to go on with your edits, add --resume {draft.display()}")
+    }
+
     return failure.exit.code
   }
 

@@ -1,5 +1,5 @@
 // These tests run the real main on a simulated machine, with a stand-in for the editor.
-import server/scenarios { CommandResult, read_file, run_command, write_file }
+import server/scenarios { CommandResult, read_file, run_command, start_command, write_file }
 
 const node = "# node 7\n1/1 2/1  # bank\n1/2 2/2\n1/3 2/3\n"
 
@@ -37,6 +37,15 @@ fn with_saves(saves: [Str], current: Str = node, scene: fn()) {
 fn shown(round: Int) -> Text? {
   text = try read_file("shown-{round}")
   text.lines()[4..].map(line => "{line}\n").join("")
+}
+
+// Returns the run's result without its last message, and the draft that the message names.
+fn run_leaving_draft(arguments: Str) -> (CommandResult, Text) {
+  outcome = run_command(arguments)
+  (stderr, some(draft)) = outcome.stderr.cut_text(
+    "xconnect: to go on with your edits, add --resume "
+  ) else panic("no draft was named: {outcome.stderr}")
+  (CommandResult { ..outcome, stderr }, draft.trim())
 }
 
 test "an edit prints the disconnects and then the connects" with scenarios {
@@ -88,10 +97,13 @@ test "deleting just the connections clears the node" with scenarios {
 
 test "closing the editor with the errors unchanged gives up" with scenarios {
   with_saves(["1/1 2/1\n1/2 2/1\n"], () => {
-    expect run_command("node.xc") == CommandResult {
+    (result, draft) = run_leaving_draft("node.xc")
+    expect result == CommandResult {
       exit_code: 1,
       stderr: "xconnect: no commands: the table was closed with its errors unchanged\n",
     }
+
+    expect read_file(draft) == read_file("shown-2")
 
     expect shown(2) is not none and shown(3) is none
   })
@@ -100,10 +112,13 @@ test "closing the editor with the errors unchanged gives up" with scenarios {
 test "an editor that fails gets no commands, even if it saved a consistent table" with scenarios {
   with_saves(["1/1 2/1\n"], () => {
     write_file("crash-1", "")
-    expect run_command("node.xc") == CommandResult {
+    (result, draft) = run_leaving_draft("node.xc")
+    expect result == CommandResult {
       exit_code: 1,
       stderr: "xconnect: no commands: the editor exited with code 1\n",
     }
+
+    expect read_file(draft) == "1/1 2/1\n"
   })
 }
 
@@ -131,5 +146,36 @@ test "with no editor set, it says how to set one" with scenarios {
       exit_code: 2,
       stderr: "xconnect: set VISUAL or EDITOR to your editor, as in EDITOR=vi\n",
     }
+  })
+}
+
+test "a draft can be resumed, and its commands start from the current table" with scenarios {
+  with_saves(["1/1 2/1\n1/2 2/1\n"], () => {
+    (_, draft) = run_leaving_draft("node.xc")
+    write_file("save-3", "1/1 2/1\n1/2 2/2\n")
+    expect run_command("node.xc --resume {draft}")
+      == CommandResult { stdout: "disconnect 1/3 2/3\n" }
+    expect read_file("shown-3") == read_file("shown-2")
+  })
+}
+
+test "an earlier round's edits are kept if a later one is canceled or crashes" with scenarios {
+  with_saves(["1/1 2/1\n1/2 2/1\n"], () => {
+    write_file(each("save-2", "crash-2"), "")
+    (result, draft) = run_leaving_draft("node.xc")
+    expect result.exit_code == 1 and result.stdout == ""
+    expect read_file(draft) == read_file("shown-2")
+  })
+}
+
+test "if the commands can't be printed, it says so and keeps the edits" with scenarios {
+  with_saves(["1/1 2/1\n"], () => {
+    process = start_command("node.xc")
+    process.close_output()
+    expect process.wait_for_exit(1m) == 3
+    expect process.stderr().starts_with("xconnect: the commands are incomplete: ")
+    draft = process.stderr().words().last() else panic("the message ends with the draft")
+    expect run_command("node.xc --resume {draft}").stdout
+      == "disconnect 1/2 2/2\ndisconnect 1/3 2/3\n"
   })
 }

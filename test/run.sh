@@ -22,3 +22,14 @@ printf 'disconnect 1/2 2/2\nconnect 1/2 2/3\n' | diff - commands
 
 # No temporary file is left behind.
 test -z "$(ls -A temp)"
+
+# If the temporary folder goes away with edits unsaved, they're shown on standard error.
+cat > editor <<'END'
+if grep -q ERROR "$1"; then rm -r "$TMPDIR"; else echo 'half a plan' >> "$1"; fi
+END
+
+code=0
+EDITOR='sh editor' "$PROGRAM" node.xc > commands 2> messages || code=$?
+test "$code" = 1
+test ! -s commands
+grep -qx 'half a plan' messages

@@ -1,4 +1,4 @@
-// xconnect TABLE [--resume DRAFT]
+// xconnect TABLE [--save NEW] [--resume DRAFT]
 //
 // Standard output gets nothing but commands, so that all of it can be pasted.
 must be proved
@@ -15,10 +15,13 @@ import ./worksheet { Worksheet }
 // Opens a node's cross-connect table in your editor, and prints the commands for your changes.
 data Options {
   current: cli.File,  // the node's current table, which is never changed
+  save: cli.File?,    // also write the accepted table to this new file
   resume: cli.File?,  // start the editor with this draft in place of TABLE
 }
 
-Options is cli.Cli { current as "TABLE", resume as "--resume DRAFT" }
+Options is cli.Cli {
+  current as "TABLE", save as "--save NEW", resume as "--resume DRAFT"
+}
 
 table Exit     | code: u8 {
   not_accepted | 1
@@ -73,6 +76,23 @@ fn edit_table(edit sheet: Worksheet) -> Table {
   }
 }
 
+// No file is ever replaced. Only the technician knows when the node has taken the commands, and
+// until then the old table is the true one.
+fn check_name_is_free(path: Path) {
+  is_taken = io.exists(path) catch e { fail Failure { exit: :cannot_start, message: e.unquoted() } }
+  if is_taken {
+    message = "{path.display()} already exists, and --save only writes a new file"
+    fail Failure { exit: :cannot_start, message }
+  }
+}
+
+fn save_table(path: Path, sheet: Worksheet) {
+  io.save_new(path, sheet.typed) catch e {
+    message = "no commands: the new table couldn't be saved: {e.unquoted()}"
+    fail Failure { exit: :output_lost, message }
+  }
+}
+
 fn print_commands(current: Table, wanted: Table) {
   planned = commands.plan(current, wanted)
   if planned.is_empty() { io.print_error("xconnect: no connections changed") }
@@ -94,9 +114,15 @@ fn keep_edits(sheet: Worksheet, failure: Failure) -> Failure {
 fn run(options: Options) {
   exported = read_text(options.current.path())
   current = parse_current(exported, options.current.text())
+  if options.save is some(file) { check_name_is_free(file.path()) }
+
   opened = Worksheet(if options.resume is some(draft) { read_text(draft.path()) } else { exported })
   var sheet = copy opened
-  print_commands(current, edit_table(edit sheet)) catch failure {
+  {
+    wanted = edit_table(edit sheet)
+    if options.save is some(file) { save_table(file.path(), sheet) }
+    print_commands(current, wanted)
+  } catch failure {
     has_unsaved_edits = failure.draft is none and sheet.typed != opened.typed
     fail if has_unsaved_edits { keep_edits(sheet, failure) } else { failure }
   }

@@ -1,16 +1,21 @@
 // These tests run the real main on a simulated machine, with a stand-in for the editor.
-import server/scenarios { CommandResult, read_file, run_command, start_command, write_file }
+import tasks
+import server/scenarios {
+  CommandResult, becomes_true, read_file, run_command, start_command, write_file,
+}
 
 const node = "# node 7\n1/1 2/1  # bank\n1/2 2/2\n1/3 2/3\n"
 
 // Each time that it's opened, this copies its file to shown-N, and replaces it with save-N if
-// there is one. It exits with 1 if there's a file called crash-N.
+// there is one. It takes a minute if there's a file called slow-N, and exits with 1 if there's one
+// called crash-N.
 fn fake_editor(_name: Str) -> u8 {
   {
     file: Path = "{Env.get("APP_FILE") else panic("the editor is told its file in APP_FILE")}"
     var round = 1
     while io.exists("shown-{round}") { round += 1 }
     io.save("shown-{round}", io.read(file))
+    if io.exists("slow-{round}") { _ = tasks.sleep(1m) }
     if io.exists("save-{round}") { io.save(file, io.read("save-{round}")) }
     if io.exists("crash-{round}") { 1 } else { 0 }
   } catch e {
@@ -177,5 +182,58 @@ test "if the commands can't be printed, it says so and keeps the edits" with sce
     draft = process.stderr().words().last() else panic("the message ends with the draft")
     expect run_command("node.xc --resume {draft}").stdout
       == "disconnect 1/2 2/2\ndisconnect 1/3 2/3\n"
+  })
+}
+
+test "--save writes what was typed, without the marks, for the next change to start from"
+    with scenarios {
+  with_saves(["#>> header\n2/1 1/1  # bank\n1/2 2/4  #>> ERROR: old\n", "1/1 2/1\n"], () => {
+    expect run_command("node.xc --save new.xc")
+      == CommandResult { stdout: "disconnect 1/2 2/2\ndisconnect 1/3 2/3\nconnect 1/2 2/4\n" }
+    expect read_file("new.xc") == "2/1 1/1  # bank\n1/2 2/4\n"
+    expect run_command("new.xc") == CommandResult { stdout: "disconnect 1/2 2/4\n" }
+  })
+}
+
+test "--save refuses a file that exists, before any editing" with scenarios {
+  with_saves(["1/1 2/1\n"], () => {
+    expect run_command("node.xc --save node.xc") == CommandResult {
+      exit_code: 2,
+      stderr: "xconnect: node.xc already exists, and --save only writes a new file\n",
+    }
+
+    expect shown(1) is none
+    expect read_file("node.xc") == node
+  })
+}
+
+test "--save writes nothing if no table is accepted" with scenarios {
+  with_saves([each("", "1/1 1/1\n")], () => {
+    expect run_command("node.xc --save new.xc").exit_code == 1
+    expect read_file("new.xc") is none
+  })
+}
+
+test "if the new table can't be saved, there are no commands and the edits are kept"
+    with scenarios {
+  with_saves(["1/1 2/1\n"], () => {
+    (result, draft) = run_leaving_draft("node.xc --save missing/new.xc")
+    expect result.exit_code == 3 and result.stdout == ""
+    expect result.stderr.starts_with("xconnect: no commands: the new table couldn't be saved: ")
+    expect read_file(draft) == Worksheet("1/1 2/1\n").marked_text()
+  })
+}
+
+test "of two runs that save to one name at once, only the one that saved prints" with scenarios {
+  with_saves(["1/1 2/1\n1/2 2/2\n", "1/1 2/1\n1/3 2/3\n"], () => {
+    // The second starts and finishes while the first one's editor is open.
+    write_file("slow-1", "")
+    first = start_command("node.xc --save new.xc")
+    expect becomes_true(1s, () => shown(1) is not none)
+    expect run_command("node.xc --save new.xc") == CommandResult { stdout: "disconnect 1/2 2/2\n" }
+
+    expect first.wait_for_exit(1h) == 3
+    expect first.stdout() == "" and first.stderr().contains("--resume")
+    expect read_file("new.xc") == "1/1 2/1\n1/3 2/3\n"
   })
 }

@@ -237,3 +237,50 @@ test "of two runs that save to one name at once, only the one that saved prints"
     expect read_file("new.xc") == "1/1 2/1\n1/3 2/3\n"
   })
 }
+
+// Six slots on two cards, so that generated tables often want the same ones.
+type SlotNumber = Int where 0 <= it <= 5
+
+// Writes a table, leaving out each pair that would reuse a slot. It's returned with the far end of
+// each slot that's in use.
+fn model_table(pairs: [(SlotNumber, SlotNumber)]) -> (Text, Map<Text, Text>) {
+  var text = "# generated\n", far_ends = Map<Text, Text>()
+  for (a, b) in pairs {
+    (from, to) = ("{a % 2}/{a / 2}", "{b % 2}/{b / 2}")
+    if from == to or far_ends.has(from) or far_ends.has(to) { continue }
+    text.add("{from} {to}\n")
+    far_ends[from] = to
+    far_ends[to] = from
+  }
+
+  (text, far_ends)
+}
+
+// The proofs are about tables and commands as values. This covers the text at either end.
+test "pasting the printed text into a model of the node gives the table that was typed" (
+  old_pairs: List<(SlotNumber, SlotNumber)>,
+  new_pairs: List<(SlotNumber, SlotNumber)>,
+) with scenarios {
+  (old_text, old_ends) = model_table(old_pairs)
+  (new_text, new_ends) = model_table(new_pairs)
+  with_saves([new_text], old_text, () => {
+    outcome = run_command("node.xc")
+    expect outcome.exit_code == 0
+
+    var far_ends = copy old_ends
+    for line in outcome.stdout.lines() {
+      [action, from, to] = line.words().list() else panic("not a command: {line}")
+      expect old_ends.get(from) != new_ends.get(from)
+      if action == "connect" {
+        expect not far_ends.has(from) and not far_ends.has(to)
+        far_ends[from] = to
+        far_ends[to] = from
+      } else {
+        expect action == "disconnect"
+        expect far_ends.swap_remove(from) == to and far_ends.swap_remove(to) == from
+      }
+    }
+
+    expect far_ends == new_ends
+  })
+}

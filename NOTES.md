@@ -18,3 +18,26 @@
 4. A connection that I didn't change gets no command, so its traffic is never interrupted.
 5. I get no commands until my table is free of errors, and every line that's at fault is marked.
 6. Reopening the table never loses or changes what I typed.
+
+## Other rules
+- All the disconnects come first, in the old table's order, and then the connects, in the new one's.
+  So a circuit that's moved is down until its connect is reached.
+- A command names the lower slot first, by card and then by timeslot.
+- Leading zeros don't matter: `01/03` is `1/3`.
+- A connection that's listed twice is an error, like any other double assignment.
+- A line that doesn't hold a valid connection is marked for that, and clashes with no other line
+  until it's mended.
+- A TABLE that has errors is refused, with its errors listed, and the editor isn't opened. An empty
+  one is a node with no connections.
+- Deleting every connection but leaving the header or a comment disconnects everything. Only a blank
+  file cancels.
+- An editor that exits with an error, as with vim's `:cq`, gives no commands, whatever it saved.
+- `#>>` and the rest of its line belong to the tool, and are dropped, even if the technician typed
+  them. Byte-order marks are dropped too, and lines end with LF. TABLE has to be UTF-8.
+- A carriage return in the middle of a line is an error, even in a comment.
+- A draft is a private file in TMPDIR, or /tmp, and the tool never removes it. If it can't be
+  written, the edits are printed on standard error.
+- A draft is a whole table. If TABLE has changed since it was made, resuming it undoes that change.
+- TABLE is read once, before the editor opens.
+- Standard output has only commands, even when it's redirected, since the editor draws on the
+  terminal. With no terminal at all, what the editor prints goes to standard output too.

@@ -97,8 +97,6 @@ pub proof fn traffic_is_never_cut(current: Table, wanted: Table, kept: Connectio
   require pasted <= plan(current, wanted).size
 
   claim is_up(current.connections, plan(current, wanted)[..pasted], kept)
-
-  stays_up(current.connections, plan(current, wanted)[..pasted], kept)
 }
 
 pub spec fn shares_no_slot(start: [Connection], commands: [Command]) -> Bool {
@@ -123,10 +121,4 @@ proof fn allowed_commands_share_no_slot(start: Table, commands: [Command], paste
       min(pasted, commands.size - 1),
     )
   }
-}
-
-proof fn stays_up(start: [Connection], commands: [Command], kept: Connection) {
-  require start.has(kept), every command in commands { command.connection != kept }
-
-  claim is_up(start, commands, kept)
 }

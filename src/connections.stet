@@ -52,7 +52,6 @@ pub fn Table.of(connections: [Connection]) -> Table? {
 
   var in_use = Set<Slot>()
   for at, connection in connections {
-    invariant is_consistent(connections[..at])
     invariant every slot: Slot {
       in_use.has(slot) == any earlier in connections[..at] { takes(earlier, slot) }
     }

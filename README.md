@@ -32,7 +32,7 @@ TABLE is never changed. `--save` writes the accepted table to a new file, so onc
 the commands, run `mv new.xc node.xc`.
 
 To stop without commands, delete everything and save, or quit without changing a table that has
-errors. Edits that you saved before that are kept in a draft, which `--resume` opens again.
+errors. If the table had been reopened, your edits are kept in a draft, which `--resume` opens again.
 
 | Exit code | Meaning |
 |-|-|

@@ -34,7 +34,8 @@
 - An editor that exits with an error, as with vim's `:cq`, gives no commands, whatever it saved.
 - `#>>` and the rest of its line belong to the tool, and are dropped, even if the technician typed
   them. Byte-order marks are dropped too, and lines end with LF. TABLE has to be UTF-8.
-- A carriage return in the middle of a line is an error, even in a comment.
+- A carriage return in the middle of a line is an error, even in a comment. So is one at its start.
+  The tool's own text stops at one, so what's typed behind it is kept, and its line is marked.
 - A draft is a private file in TMPDIR, or /tmp, and the tool never removes it. If it can't be
   written, the edits are printed on standard error.
 - A draft is a whole table. If TABLE has changed since it was made, resuming it undoes that change.

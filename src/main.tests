@@ -114,6 +114,38 @@ test "closing the editor with the errors unchanged gives up" with scenarios {
   })
 }
 
+const stray_return = "  #>> ERROR: there's a carriage return in the middle of this line\n"
+
+// What an editor saves if it's told to end lines with CR alone, and nothing else is changed.
+fn with_returns(text: Str) -> Text { Worksheet(text).marked_text().replace("\n", "\r") }
+
+test "lines that end with CR alone are marked, and not taken for an empty table" with scenarios {
+  with_saves([with_returns(node), node], () => {
+    expect run_command("node.xc") == CommandResult { stderr: "xconnect: no connections changed\n" }
+    expect shown(2) == "\r# node 7\r1/1 2/1  # bank\r1/2 2/2\r1/3 2/3{stray_return}"
+  })
+}
+
+test "an editor that always ends lines with CR alone isn't reopened forever" with scenarios {
+  with_saves([with_returns(node), with_returns(with_returns(node))], () => {
+    (result, draft) = run_leaving_draft("node.xc")
+    expect result.exit_code == 1 and result.stdout == ""
+    expect read_file(draft) == read_file("shown-2") and shown(3) is none
+  })
+}
+
+test "a draft whose lines end with CR alone is marked too" with scenarios {
+  with_saves([], () => {
+    write_file("draft.xc", with_returns("1/1 2/1\n"))
+    expect run_command("node.xc --resume draft.xc") == CommandResult {
+      exit_code: 1,
+      stderr: "xconnect: no commands: the table was closed with its errors unchanged\n",
+    }
+
+    expect shown(1) == "\r1/1 2/1{stray_return}"
+  })
+}
+
 test "an editor that fails gets no commands, even if it saved a consistent table" with scenarios {
   with_saves(["1/1 2/1\n"], () => {
     write_file("crash-1", "")

@@ -49,7 +49,7 @@ pub fn parse(text: Str, first_line_number: Size = 1) -> Table {
 // Returns none for a line that's blank or only has a comment.
 fn parse_line(line: Str) -> Connection? {
   // In a file whose lines end with CR alone, the first comment would hide all the connections.
-  if line.trim().has('\r') { fail Problem.stray_carriage_return }
+  if line.trim_end().has('\r') { fail Problem.stray_carriage_return }
 
   (content, _) = line.cut('#')
   if content.is_blank() { return none }

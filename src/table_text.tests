@@ -35,6 +35,11 @@ test "a comment can't hide connections behind carriage returns" {
     == ["line 1: there's a carriage return in the middle of this line"]
 }
 
+test "a carriage return is an error if anything follows it on its line" {
+  expect outcome(each("\r1/1 2/1", " \r# a", "1/1\r2/1", "1/1 2/1\r#", "#>> a\r1/1 2/1"))
+    == ["line 1: there's a carriage return in the middle of this line"]
+}
+
 test "errors of every kind are reported together, in the order of their lines" {
   expect outcome("1/1 2/1\noops\n3/1 1/1\n4/1 4/2\n1/1 3/1") == [
     "line 1: slot 1/1 is also used on line 3",

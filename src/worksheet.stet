@@ -62,11 +62,25 @@ fn Worksheet.status(self) -> Text {
 fn without_marks(text: Str) -> Text {
   var typed = ""
   for line in text.replace("\u{feff}", "").lines() {
-    (before, mark) = line.cut_text(marker)
-    if mark is not none and before.is_blank() { continue }
-    kept = if mark is none { before } else { before.trim_suffix(gap) }
+    kept = cut_marks(line)
+    if line.contains(marker) and kept.trim().is_empty() { continue }
     typed.add("{kept.trim_end_chars("\r")}\n")
   }
 
   typed
+}
+
+// A mark stops at a carriage return. If an editor ends its lines with CR alone, the whole file is
+// one line that starts with the header, and the table mustn't be dropped along with that.
+fn cut_marks(line: Str) -> Text {
+  var kept = "", rest = line
+  while rest.cut_text(marker) is (before, some(mark)) {
+    kept.add(before.strip_suffix(gap) else before.trim_suffix("\r"))
+    rest = mark[mark.find_or_end('\r')..]
+  }
+
+  kept.add(rest)
+
+  // The header leaves one CR behind, so that the line is an error, but doesn't add one each round.
+  if line.starts_with(marker) and kept.starts_with("\r\r") { kept[1..] } else { kept }
 }

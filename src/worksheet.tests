@@ -40,6 +40,20 @@ test "a connection that's typed above the header, or in front of one of its line
   expect sheet.typed == "1/1 2/1\n1/2 2/2\n"
 }
 
+test "a mark can't hide what's typed behind a carriage return" {
+  (text, typed) = each(
+    ("#>> a\r#>> b\r1/1 2/1\r", "\r1/1 2/1\n"),
+    ("#>> a\r\r\r1/1 2/1\r", "\r\r1/1 2/1\n"),
+    ("1/1 2/1  #>> a\r#>> b\r1/2 2/2  #>> c\r", "1/1 2/1\r1/2 2/2\n"),
+    ("1/1 2/1\n#>> a\r1/2 2/2\n", "1/1 2/1\n\r1/2 2/2\n"),
+  )
+  sheet = Worksheet(text)
+  expect sheet.typed == typed
+  expect sheet.accepted is none
+  expect Worksheet(sheet.marked_text()).typed == typed
+  expect Worksheet(sheet.marked_text().replace("\n", "\r")).accepted is none
+}
+
 table Piece | text: Str {
   first     | "1/1"
   second    | "2/1"

@@ -6,4 +6,4 @@ limits src/main.stet
   may edit $TMPDIR, /tmp, $--save
   // The editor is whichever command VISUAL or EDITOR names, and the shell starts it.
   may run sh -c *
-  only src/editing may use programs, user.any_editor
+  only src/editor may use programs, exec.any_program

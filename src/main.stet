@@ -9,6 +9,7 @@ import io
 import ./commands
 import ./connections { Table }
 import ./editing
+import ./editor
 import ./table_text
 import ./worksheet { Worksheet }
 
@@ -65,9 +66,8 @@ fn edit_table(edit sheet: Worksheet) -> Table {
     fail match e {
       editing.Stopped(:canceled) => not_accepted("the edit was canceled")
       editing.Stopped(:gave_up) => not_accepted("the table was closed with its errors unchanged")
-      editing.Stopped(:editor_failed(status, draft)) =>
-        not_accepted("the editor {describe(status)}", draft)
-      editing.Stopped(:no_editor) => Failure {
+      editor.Failure(:failed(status, draft)) => not_accepted("the editor {describe(status)}", draft)
+      editor.Failure(:not_set) => Failure {
         exit: :cannot_start,
         message: "set VISUAL or EDITOR to your editor, as in EDITOR=vi",
       }
@@ -103,7 +103,7 @@ fn print_commands(current: Table, wanted: Table) {
 
 // If there's nowhere to save the edits, the screen is the last place that they can be copied from.
 fn keep_edits(sheet: Worksheet, failure: Failure) -> Failure {
-  draft = editing.save_draft(sheet) catch e {
+  draft = editor.save_temporary(sheet.marked_text()) catch e {
     lost = "your edits couldn't be saved ({e.unquoted()}), so here they are:\n{sheet.typed}"
     return Failure { ..failure, message: "{failure.message}\nxconnect: {lost.trim_end()}" }
   }

@@ -1,0 +1,69 @@
+// Runs the technician's editor on a temporary file.
+//
+// std's `user.any_editor` doesn't fit here. It replaces bytes that aren't UTF-8 and then removes
+// the file, so what was typed can't be got back.
+import codec
+import exec
+import io
+import sockets
+import terminal
+
+pub type Failure =
+  | not_set
+  | failed(exec.ExitStatus, draft: Path?)  // `draft` has what it saved before it failed.
+
+// Others may share the folder, so the file is private and its name can't be guessed.
+pub fn save_temporary(text: [u8]) -> Path {
+  file: Path = "{io.temp_folder()}/xconnect-{codec.hex(Random.bytes(8))}.xc"
+  io.save_private(file, text)
+  file
+}
+
+// Returns exactly the bytes that the editor saved.
+pub fn open(text: [u8]) -> List<u8> {
+  command = chosen_in("VISUAL") else chosen_in("EDITOR") else fail Failure.not_set
+  file = save_temporary(text)
+  status = run_on_terminal(command, file)
+  saved = io.read(file)
+  if status != :exited(0) and saved != text { fail Failure.failed(status, file) }
+
+  // A file that's left behind isn't worth losing the edits for.
+  io.remove(file) catch _ {}
+  if status != :exited(0) { fail Failure.failed(status, none) }
+  saved
+}
+
+fn chosen_in(variable: Literal) -> Text? {
+  command = try Env.get(variable)
+  if command.is_blank() { none } else { "{command}" }
+}
+
+// The editor draws on the terminal even if the commands are going to a file or a pipe.
+fn run_on_terminal(command: Str, file: Path) -> exec.ExitStatus {
+  terminal.take_over_output(() => run(command, file)) catch terminal.NoTerminal(_) {
+    run(command, file)
+  }
+}
+
+fn run(command: Str, file: Path) -> exec.ExitStatus {
+  options = exec.Start {
+    input: :inherit,
+    output: :inherit,
+    error: :inherit,
+    group: :inherit,
+    env: [exec.Variable { name: "APP_FILE", value: exec.path_argument(file) }],
+  }
+
+  // Ctrl-C and Ctrl-\ are keys of the editor's, and mustn't end this program or the shell under it.
+  shell = exec.any_program("sh", ["-c", "trap : INT QUIT; {shell_line(command)}"])
+  sockets.ignore_signals(
+    [:int, :quit],
+    () => (exec.run(shell, options) catch e { e.result }).status,
+  )
+}
+
+// A plain command takes the shell's place, so that a signal which kills it is reported as one.
+fn shell_line(command: Str) -> Text {
+  is_plain = command.bytes.all(c => c.is_letter() or c.is_digit() or " /._-".has(c))
+  if is_plain { "exec {command} \"$APP_FILE\"" } else { "{command} \"$APP_FILE\"" }
+}

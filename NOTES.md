@@ -33,7 +33,9 @@
   file cancels.
 - An editor that exits with an error, as with vim's `:cq`, gives no commands, whatever it saved.
 - `#>>` and the rest of its line belong to the tool, and are dropped, even if the technician typed
-  them. Byte-order marks are dropped too, and lines end with LF. TABLE has to be UTF-8.
+  them. Byte-order marks are dropped too, and lines end with LF.
+- TABLE has to be UTF-8. A line that comes back from the editor or a draft in another encoding, such
+  as Latin-1, is an error, even in a comment. It's reopened with its bytes as they were.
 - A carriage return in the middle of a line is an error, even in a comment. So is one at its start.
   The tool's own text stops at one, so what's typed behind it is kept, and its line is marked.
 - A draft is a private file in TMPDIR, or /tmp, and the tool never removes it. If it can't be

@@ -11,10 +11,10 @@ pub fn edit_until_consistent(edit sheet: Worksheet) -> Table {
   claim if succeeds { sheet.accepted == result }
 
   loop {
-    edited = editor.open(sheet.marked_text()).utf8_lossy()
+    edited = editor.open(sheet.marked_text())
 
     // A table with no connections still has its header, so this doesn't rule one out.
-    if edited.is_blank() { fail Stopped.canceled }
+    if edited.utf8() is some(text) and text.is_blank() { fail Stopped.canceled }
 
     revised = Worksheet(edited)
     is_unchanged = revised.typed == sheet.typed

@@ -6,6 +6,7 @@ must be proved
 import cli
 import exec
 import io
+import system
 import ./commands
 import ./connections { Table }
 import ./editing
@@ -33,13 +34,22 @@ table Exit     | code: u8 {
 // `draft` is a file that already holds the technician's latest edits.
 type Failure { exit: Exit, message: Text, draft: Path? = none }
 
+fn unusable(error: io.Error) -> Failure {
+  Failure { exit: :cannot_start, message: error.unquoted() }
+}
+
 fn read_text(path: Path) -> Text {
-  io.read_text(path) catch e { fail Failure { exit: :cannot_start, message: e.unquoted() } }
+  io.read_text(path) catch e { fail unusable(e) }
+}
+
+// A draft has whatever the editor saved, so it may not be UTF-8.
+fn read_draft(path: Path) -> Worksheet {
+  Worksheet(io.read(path) catch e { fail unusable(e) })
 }
 
 // The technician can't mend this table in the editor, since the commands have to start from it.
 fn parse_current(text: Str, name: Str) -> Table {
-  table_text.parse(text) catch rejected {
+  table_text.parse(text.trim_prefix(worksheet.byte_order_mark)) catch rejected {
     var message = "{name} can't be a node's current table, so correct that file first"
     for error in rejected.errors {
       message.add("\n{name}:{error.line_number}: {error.problem.message()}")
@@ -79,7 +89,7 @@ fn edit_table(edit sheet: Worksheet) -> Table {
 // No file is ever replaced. Only the technician knows when the node has taken the commands, and
 // until then the old table is the true one.
 fn check_name_is_free(path: Path) {
-  is_taken = io.exists(path) catch e { fail Failure { exit: :cannot_start, message: e.unquoted() } }
+  is_taken = io.exists(path) catch e { fail unusable(e) }
   if is_taken {
     message = "{path.display()} already exists, and --save only writes a new file"
     fail Failure { exit: :cannot_start, message }
@@ -104,7 +114,8 @@ fn print_commands(current: Table, wanted: Table) {
 // If there's nowhere to save the edits, the screen is the last place that they can be copied from.
 fn keep_edits(sheet: Worksheet, failure: Failure) -> Failure {
   draft = editor.save_temporary(sheet.marked_text()) catch e {
-    lost = "your edits couldn't be saved ({e.unquoted()}), so here they are:\n{sheet.typed}"
+    edits = system.decode_file_name(sheet.typed)  // Bytes that aren't UTF-8 are shown as escapes.
+    lost = "your edits couldn't be saved ({e.unquoted()}), so here they are:\n{edits}"
     return Failure { ..failure, message: "{failure.message}\nxconnect: {lost.trim_end()}" }
   }
 
@@ -116,7 +127,12 @@ fn run(options: Options) {
   current = parse_current(exported, options.current.text())
   if options.save is some(file) { check_name_is_free(file.path()) }
 
-  opened = Worksheet(if options.resume is some(draft) { read_text(draft.path()) } else { exported })
+  opened = if options.resume is some(draft) {
+    read_draft(draft.path())
+  } else {
+    Worksheet(exported)
+  }
+
   var sheet = copy opened
   {
     wanted = edit_table(edit sheet)

@@ -1,7 +1,7 @@
 // These tests run the real main on a simulated machine, with a stand-in for the editor.
 import tasks
 import server/scenarios {
-  CommandResult, becomes_true, read_file, run_command, start_command, write_file,
+  CommandResult, becomes_true, read_file, read_file_bytes, run_command, start_command, write_file,
 }
 
 const node = "# node 7\n1/1 2/1  # bank\n1/2 2/2\n1/3 2/3\n"
@@ -24,7 +24,7 @@ fn fake_editor(_name: Str) -> u8 {
 }
 
 // Runs a scene in which node.xc holds `current`, and the technician saves each of `saves` in turn.
-fn with_saves(saves: [Str], current: Str = node, scene: fn()) {
+fn with_saves(saves: [[u8]], current: Str = node, scene: fn()) {
   scenarios.run(
     main,
     autostart: false,
@@ -117,7 +117,7 @@ test "closing the editor with the errors unchanged gives up" with scenarios {
 const stray_return = "  #>> ERROR: there's a carriage return in the middle of this line\n"
 
 // What an editor saves if it's told to end lines with CR alone, and nothing else is changed.
-fn with_returns(text: Str) -> Text { Worksheet(text).marked_text().replace("\n", "\r") }
+fn with_returns(text: [u8]) -> List<u8> { Worksheet(text).marked_text().replace("\n", "\r") }
 
 test "lines that end with CR alone are marked, and not taken for an empty table" with scenarios {
   with_saves([with_returns(node), node], () => {
@@ -143,6 +143,38 @@ test "a draft whose lines end with CR alone is marked too" with scenarios {
     }
 
     expect shown(1) == "\r1/1 2/1{stray_return}"
+  })
+}
+
+const latin_1 = concat(["1/4 2/4 # Z", [0xfc], "rich"])
+const not_utf8 = "  #>> ERROR: this line isn't UTF-8: save the file as UTF-8\n"
+
+test "a line in Latin-1 is marked and reopened as it was, until it's saved as UTF-8"
+    with scenarios {
+  with_saves([latin_1, "1/4 2/4 # Zürich{not_utf8}"], "", () => {
+    expect run_command("node.xc --save new.xc") == CommandResult { stdout: "connect 1/4 2/4\n" }
+    expect read_file_bytes("shown-2") is some(text) and text.ends_with(latin_1 + not_utf8)
+    expect read_file("new.xc") == "1/4 2/4 # Zürich\n"
+  })
+}
+
+test "a line that stays in Latin-1 is never accepted, and its draft resumes as it was"
+    with scenarios {
+  with_saves([latin_1], () => {
+    (result, draft) = run_leaving_draft("node.xc --save new.xc")
+    expect result.exit_code == 1 and result.stdout == "" and read_file("new.xc") is none
+    expect run_command("node.xc --resume {draft}").exit_code == 1
+    expect read_file_bytes("shown-3") is some(text) and text.ends_with(latin_1 + not_utf8)
+  })
+}
+
+test "a current table may start with a byte-order mark, and has to be UTF-8" with scenarios {
+  with_saves([], "\u{feff}1/1 2/1\r\n", () => {
+    expect run_command("node.xc") == CommandResult { stderr: "xconnect: no connections changed\n" }
+    expect shown(1) == "1/1 2/1\n"
+
+    write_file("node.xc", latin_1)
+    expect run_command("node.xc").exit_code == 2 and shown(2) is none
   })
 }
 
@@ -252,7 +284,7 @@ test "if the new table can't be saved, there are no commands and the edits are k
     (result, draft) = run_leaving_draft("node.xc --save missing/new.xc")
     expect result.exit_code == 3 and result.stdout == ""
     expect result.stderr.starts_with("xconnect: no commands: the new table couldn't be saved: ")
-    expect read_file(draft) == Worksheet("1/1 2/1\n").marked_text()
+    expect read_file_bytes(draft) == Worksheet("1/1 2/1\n").marked_text()
   })
 }
 

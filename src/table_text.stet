@@ -1,4 +1,5 @@
 // Reads a table from its text, which has a line such as `1/3 2/7  # a comment` for each connection.
+// The text is bytes, so that a line which isn't UTF-8 is an error like any other.
 import ./connections { Connection, Number, Slot, Table }
 
 pub type Problem =
@@ -7,6 +8,7 @@ pub type Problem =
   | joined_to_itself(Slot)
   | double_assigned(Slot, other_line: Int)
   | stray_carriage_return
+  | not_utf8
 
 pub fn Problem.message(self) -> Text {
   match self {
@@ -15,6 +17,7 @@ pub fn Problem.message(self) -> Text {
     :joined_to_itself(slot) => "slot {slot} is joined to itself"
     :double_assigned(slot, other_line) => "slot {slot} is also used on line {other_line}"
     :stray_carriage_return => "there's a carriage return in the middle of this line"
+    :not_utf8 => "this line isn't UTF-8: save the file as UTF-8"
   }
 }
 
@@ -26,7 +29,7 @@ pub data Rejected { errors: List<LineError> }
 data Entry { line_number: Int, connection: Connection }
 
 // Errors count the lines from `first_line_number`, for a text that's shown below a header.
-pub fn parse(text: Str, first_line_number: Size = 1) -> Table {
+pub fn parse(text: [u8], first_line_number: Size = 1) -> Table {
   var entries = List<Entry>(), errors = List<LineError>()
   for index, line in text.lines() {
     line_number = first_line_number + index
@@ -47,11 +50,12 @@ pub fn parse(text: Str, first_line_number: Size = 1) -> Table {
 }
 
 // Returns none for a line that's blank or only has a comment.
-fn parse_line(line: Str) -> Connection? {
+fn parse_line(line: [u8]) -> Connection? {
   // In a file whose lines end with CR alone, the first comment would hide all the connections.
   if line.trim_end().has('\r') { fail Problem.stray_carriage_return }
 
-  (content, _) = line.cut('#')
+  text = line.utf8() else fail Problem.not_utf8
+  (content, _) = text.cut('#')
   if content.is_blank() { return none }
   [first, second] = content.words().list() else fail Problem.not_two_slots
   from = parse_slot(first) else fail Problem.not_a_slot(first)

@@ -1,5 +1,5 @@
 // The table's connections, or else its errors.
-fn outcome(text: Str) -> List<Text> {
+fn outcome(text: [u8]) -> List<Text> {
   accepted = parse(text) catch rejected {
     return rejected.errors.map(error => "line {error.line_number}: {error.problem.message()}")
   }
@@ -9,7 +9,7 @@ fn outcome(text: Str) -> List<Text> {
 
 test "comments, blank lines, spacing and line endings are ignored" {
   expect outcome("").is_empty()
-  expect outcome("\u{feff}# node 7\r\n\r\n  2/7\t1/3  # 9/9 9/8\r\r\n0/0 10/63#spare")
+  expect outcome("# node 7\r\n\r\n  2/7\t1/3  # 9/9 9/8\r\r\n0/0 10/63#spare")
     == ["1/3 2/7", "0/0 10/63"]
 }
 
@@ -38,6 +38,12 @@ test "a comment can't hide connections behind carriage returns" {
 test "a carriage return is an error if anything follows it on its line" {
   expect outcome(each("\r1/1 2/1", " \r# a", "1/1\r2/1", "1/1 2/1\r#", "#>> a\r1/1 2/1"))
     == ["line 1: there's a carriage return in the middle of this line"]
+}
+
+test "a line that isn't UTF-8 is an error, even if that's only in its comment" {
+  line = concat([each("", "1/4 2/4", "1/4 2/4 # Z", "# Z"), [0xfc]])
+  expect outcome(concat(["1/4 2/5 # Zürich \u{fffd}\n", line]))
+    == ["line 2: this line isn't UTF-8: save the file as UTF-8"]
 }
 
 test "errors of every kind are reported together, in the order of their lines" {
@@ -78,5 +84,5 @@ test "damaged text is accepted or has an error to show" (position: u16, new_byte
   var input = copy "# node 7\r\n1/1 2/1  # a\n\n1/2\t2/12\n".bytes
   index = Int(position) % input.size
   if new_byte is some(byte) { input[index] = byte } else { input.truncate(index) }
-  _ = parse(input.utf8_lossy()) catch rejected { expect not rejected.errors.is_empty() }
+  _ = parse(input) catch rejected { expect not rejected.errors.is_empty() }
 }

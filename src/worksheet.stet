@@ -9,6 +9,8 @@ import ./table_text { LineError }
 const marker = "#>>"
 const gap = "  "
 
+pub const byte_order_mark = "\u{feff}"
+
 const instructions: List<Text> = [
   "Write one connection on each line, as two slots: CARD/TIMESLOT CARD/TIMESLOT",
   "Save and quit to check the table. To cancel, delete everything and save.",
@@ -19,13 +21,13 @@ const instructions: List<Text> = [
 const first_line_number = instructions.size + 2
 
 pub type Worksheet {
-  pub readonly typed: Text,  // The technician's lines, each ended by LF.
+  pub readonly typed: List<u8>,  // The technician's lines, each ended by LF. They may not be UTF-8.
   pub readonly accepted: Table?,
   errors: List<LineError>,
 }
 
 // Checks a table's text, or a worksheet that has come back from the editor.
-pub fn Worksheet.new(text: Str) -> Worksheet {
+pub fn Worksheet.new(text: [u8]) -> Worksheet {
   typed = without_marks(text)
   accepted = table_text.parse(typed, first_line_number) catch rejected {
     return Worksheet { typed, accepted: none, errors: rejected.errors }
@@ -34,18 +36,19 @@ pub fn Worksheet.new(text: Str) -> Worksheet {
   Worksheet { typed, accepted, errors: [] }
 }
 
-pub fn Worksheet.marked_text(self) -> Text {
-  var text = "{marker} {@status()}\n"
-  for line in instructions { text.add("{marker} {line}\n") }
+pub fn Worksheet.marked_text(self) -> List<u8> {
+  var text = List<u8>()
+  text.extend("{marker} {@status()}\n")
+  for line in instructions { text.extend("{marker} {line}\n") }
 
   errors_by_line = @errors.group_by(error => error.line_number)
   for index, line in @typed.lines() {
-    text.add(line)
+    text.extend(line)
     if errors_by_line.get(first_line_number + index) is some(errors) {
-      text.add("{gap}{marker} ERROR: {errors.map(error => error.problem.message()).join("; ")}")
+      text.extend("{gap}{marker} ERROR: {errors.map(error => error.problem.message()).join("; ")}")
     }
 
-    text.add("\n")
+    text.push('\n')
   }
 
   text
@@ -57,30 +60,45 @@ fn Worksheet.status(self) -> Text {
   "NOT ACCEPTED: {count}, starting on line {first.line_number}. To give up, quit with no change."
 }
 
-// This also drops byte-order marks and extra CRs, which `lines` would only take off one at a time.
-// The result then stays the same however often it goes through the editor.
-fn without_marks(text: Str) -> Text {
-  var typed = ""
-  for line in text.replace("\u{feff}", "").lines() {
-    kept = cut_marks(line)
-    if line.contains(marker) and kept.trim().is_empty() { continue }
-    typed.add("{kept.trim_end_chars("\r")}\n")
+fn without_marks(text: [u8]) -> List<u8> {
+  var typed = List<u8>()
+  for line in text.lines() {
+    kept = typed_on(line) else continue
+    typed.extend(kept)
+    typed.push('\n')
   }
 
   typed
 }
 
+// What the technician typed on a line, or none if all of it is the tool's. This also drops
+// byte-order marks and extra CRs, so that the result stays the same however often it goes through
+// the editor.
+fn typed_on(line: [u8]) -> List<u8>? {
+  // Dropping a byte-order mark can bring the halves of a marker together.
+  var kept = copy line
+  while kept.contains(marker) or kept.contains(byte_order_mark) {
+    kept = cut_marks(kept).replace(byte_order_mark, "")
+  }
+
+  if line.contains(marker) and kept.trim().is_empty() { return none }
+  kept.truncate(kept.trim_end_chars("\r").size)
+  kept
+}
+
 // A mark stops at a carriage return. If an editor ends its lines with CR alone, the whole file is
 // one line that starts with the header, and the table mustn't be dropped along with that.
-fn cut_marks(line: Str) -> Text {
-  var kept = "", rest = line
-  while rest.cut_text(marker) is (before, some(mark)) {
-    kept.add(before.strip_suffix(gap) else before.trim_suffix("\r"))
+fn cut_marks(line: [u8]) -> List<u8> {
+  var kept = List<u8>(), rest = line
+  while rest.find_bytes(marker) is some(start) {
+    (before, mark) = (rest[..start], rest[start..])
+    kept.extend(before.strip_suffix(gap) else before.strip_suffix("\r") else before)
     rest = mark[mark.find_or_end('\r')..]
   }
 
-  kept.add(rest)
+  kept.extend(rest)
 
   // The header leaves one CR behind, so that the line is an error, but doesn't add one each round.
-  if line.starts_with(marker) and kept.starts_with("\r\r") { kept[1..] } else { kept }
+  if line.starts_with(marker) and kept.starts_with("\r\r") { _ = kept.remove(0) }
+  kept
 }

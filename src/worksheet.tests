@@ -36,7 +36,7 @@ test "a line that's mended loses its mark, and so does the line that it clashed 
 }
 
 test "a connection that's typed above the header, or in front of one of its lines, counts" {
-  sheet = Worksheet("1/1 2/1\n1/2 2/2{Worksheet("").marked_text()}")
+  sheet = Worksheet(concat(["1/1 2/1\n1/2 2/2", Worksheet("").marked_text()]))
   expect sheet.typed == "1/1 2/1\n1/2 2/2\n"
 }
 
@@ -54,7 +54,7 @@ test "a mark can't hide what's typed behind a carriage return" {
   expect Worksheet(sheet.marked_text().replace("\n", "\r")).accepted is none
 }
 
-table Piece | text: Str {
+table Piece | bytes: [u8] {
   first     | "1/1"
   second    | "2/1"
   third     | "3/1"
@@ -63,18 +63,20 @@ table Piece | text: Str {
   comment   | "#"
   arrow     | "> "
   word      | "Zürich"
+  latin_1   | [0xfc]
+  stray     | "\r\u{a0}"
   line_end  | "\n"
 }
 
 test "reopening never loses or changes what was typed" (pieces: List<Piece>) {
-  typed = pieces.map(piece => piece.text).join("") + "\n"
+  typed = concat(pieces.map(piece => piece.bytes)) + "\n"
   sheet = Worksheet(typed)
   expect sheet.typed == typed
   expect Worksheet(sheet.marked_text()).typed == typed
   expect sheet.marked_text().contains("ERROR") == (sheet.accepted is none)
 }
 
-test "a worksheet that's closed with no change is the same worksheet" (text: Text) {
+test "a worksheet that's closed with no change is the same worksheet" (text: List<u8>) {
   sheet = Worksheet(text)
   expect Worksheet(sheet.marked_text()).typed == sheet.typed
 }

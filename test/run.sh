@@ -25,11 +25,11 @@ test -z "$(ls -A temp)"
 
 # If the temporary folder goes away with edits unsaved, they're shown on standard error.
 cat > editor <<'END'
-if grep -q ERROR "$1"; then rm -r "$TMPDIR"; else echo 'half a plan' >> "$1"; fi
+if grep -q ERROR "$1"; then rm -r "$TMPDIR"; else printf 'half a plan for Z\374rich\n' >> "$1"; fi
 END
 
 code=0
 EDITOR='sh editor' "$PROGRAM" node.xc > commands 2> messages || code=$?
 test "$code" = 1
 test ! -s commands
-grep -qx 'half a plan' messages
+grep -qxF 'half a plan for Z\x{fc}rich' messages

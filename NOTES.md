@@ -36,6 +36,8 @@
   them. Byte-order marks are dropped too, and lines end with LF.
 - TABLE has to be UTF-8. A line that comes back from the editor or a draft in another encoding, such
   as Latin-1, is an error, even in a comment. It's reopened with its bytes as they were.
+- A save in UTF-16, or with a line that starts with NUL, isn't reopened, since marks would garble
+  it. There are no commands, and it's kept as a draft, which `--resume` refuses until it's UTF-8.
 - A carriage return in the middle of a line is an error, even in a comment. So is one at its start.
   The tool's own text stops at one, so what's typed behind it is kept, and its line is marked.
 - A draft is a private file in TMPDIR, or /tmp, and the tool never removes it. If it can't be

@@ -11,6 +11,7 @@ import terminal
 pub type Failure =
   | not_set
   | failed(exec.ExitStatus, draft: Path?)  // `draft` has what it saved before it failed.
+  | saved_utf16(draft: Path)
 
 // Others may share the folder, so the file is private and its name can't be guessed.
 pub fn save_temporary(text: [u8]) -> Path {
@@ -26,12 +27,17 @@ pub fn open(text: [u8]) -> List<u8> {
   status = run_on_terminal(command, file)
   saved = io.read(file)
   if status != :exited(0) and saved != text { fail Failure.failed(status, file) }
+  if is_utf16(saved) { fail Failure.saved_utf16(file) }
 
   // A file that's left behind isn't worth losing the edits for.
   io.remove(file) catch _ {}
   if status != :exited(0) { fail Failure.failed(status, none) }
   saved
 }
+
+// Such a file can't be reopened with marks, since they would leave it readable in no encoding.
+// No table has a line that starts with a NUL, and in UTF-16 nearly every line does.
+pub fn is_utf16(text: [u8]) -> Bool { text.contains("\n\0") }
 
 fn chosen_in(variable: Literal) -> Text? {
   command = try Env.get(variable)

@@ -44,7 +44,13 @@ fn read_text(path: Path) -> Text {
 
 // A draft has whatever the editor saved, so it may not be UTF-8.
 fn read_draft(path: Path) -> Worksheet {
-  Worksheet(io.read(path) catch e { fail unusable(e) })
+  text = io.read(path) catch e { fail unusable(e) }
+  if editor.is_utf16(text) {
+    message = "{path.display()} is in UTF-16, so convert it to UTF-8 first"
+    fail Failure { exit: :cannot_start, message }
+  }
+
+  Worksheet(text)
 }
 
 // The technician can't mend this table in the editor, since the commands have to start from it.
@@ -77,6 +83,8 @@ fn edit_table(edit sheet: Worksheet) -> Table {
       editing.Stopped(:canceled) => not_accepted("the edit was canceled")
       editing.Stopped(:gave_up) => not_accepted("the table was closed with its errors unchanged")
       editor.Failure(:failed(status, draft)) => not_accepted("the editor {describe(status)}", draft)
+      editor.Failure(:saved_utf16(draft)) =>
+        not_accepted("the editor saved UTF-16, so convert the draft to UTF-8", draft)
       editor.Failure(:not_set) => Failure {
         exit: :cannot_start,
         message: "set VISUAL or EDITOR to your editor, as in EDITOR=vi",

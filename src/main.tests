@@ -168,6 +168,28 @@ test "a line that stays in Latin-1 is never accepted, and its draft resumes as i
   })
 }
 
+test "a save in UTF-16 isn't reopened, and is kept as it is until it's converted" with scenarios {
+  typed = Worksheet("1/1 2/1\n1/2 2/2\n").marked_text()
+  is_big_endian = each(false, true)
+  wide = typed.flat_map(byte => if is_big_endian { [0, byte] } else { [byte, 0] })
+  with_saves([wide], () => {
+    (result, draft) = run_leaving_draft("node.xc")
+    expect result == CommandResult {
+      exit_code: 1,
+      stderr: "xconnect: no commands: the editor saved UTF-16, so convert the draft to UTF-8\n",
+    }
+
+    expect run_command("node.xc --resume {draft}") == CommandResult {
+      exit_code: 2,
+      stderr: "xconnect: {draft} is in UTF-16, so convert it to UTF-8 first\n",
+    }
+
+    expect read_file_bytes(draft) == wide and shown(2) is none
+    write_file(draft, typed)
+    expect run_command("node.xc --resume {draft}").stdout == "disconnect 1/3 2/3\n"
+  })
+}
+
 test "a current table may start with a byte-order mark, and has to be UTF-8" with scenarios {
   with_saves([], "\u{feff}1/1 2/1\r\n", () => {
     expect run_command("node.xc") == CommandResult { stderr: "xconnect: no connections changed\n" }

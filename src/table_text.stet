@@ -1,6 +1,11 @@
 // Reads a table from its text, which has a line such as `1/3 2/7  # a comment` for each connection.
 // The text is bytes, so that a line which isn't UTF-8 is an error like any other.
-import ./connections { Connection, Number, Slot, Table }
+part proofs/table_text
+
+import ./connections { Connection, Number, Slot, Table, is_consistent, share_a_slot, takes }
+import ./table_format {
+  clash, connection_on, connections_on, has_no_fault, is_at_fault, is_malformed, slot_named,
+}
 
 pub type Problem =
   | not_two_slots
@@ -30,8 +35,29 @@ data Entry { line_number: Int, connection: Connection }
 
 // Errors count the lines from `first_line_number`, for a text that's shown below a header.
 pub fn parse(text: [u8], first_line_number: Size = 1) -> Table {
+  // A table is accepted just if no line is at fault, and then it has just its lines' connections.
+  claim succeeds == has_no_fault(text.line_list())
+  claim if succeeds { result.connections == connections_on(text.line_list()) }
+
+  // Otherwise every line that's at fault has an error, and no other line does.
+  claim if fails Rejected { errors: reported } {
+    are_errors_of(text.line_list(), first_line_number, reported)
+  }
+
+  spec lines = text.line_list()
   var entries = List<Entry>(), errors = List<LineError>()
   for index, line in text.lines() {
+    invariant entries.map(entry => entry.connection) == connections_on(lines[..index])
+    invariant are_entries_of(lines, index, first_line_number, entries)
+    invariant every error in errors {
+      0 <= error.line_number - first_line_number < index
+        and is_malformed(lines[error.line_number - first_line_number])
+    }
+
+    invariant every at in 0..index {
+      if is_malformed(lines[at]) { has_error(errors, first_line_number + at) }
+    }
+
     line_number = first_line_number + index
     parsed = parse_line(line) catch problem {
       errors.push(LineError { line_number, problem })
@@ -41,6 +67,7 @@ pub fn parse(text: [u8], first_line_number: Size = 1) -> Table {
     if parsed is some(connection) { entries.push(Entry { line_number, connection }) }
   }
 
+  proof consistent_if_no_clash(lines, first_line_number, entries)
   if errors.is_empty() and Table.of(entries.map(entry => entry.connection)) is some(accepted) {
     return accepted
   }
@@ -51,6 +78,9 @@ pub fn parse(text: [u8], first_line_number: Size = 1) -> Table {
 
 // Returns none for a line that's blank or only has a comment.
 fn parse_line(line: [u8]) -> Connection? {
+  claim fails == is_malformed(line)
+  claim if succeeds { result == connection_on(line) }
+
   // In a file whose lines end with CR alone, the first comment would hide all the connections.
   if line.trim_end().has('\r') { fail Problem.stray_carriage_return }
 
@@ -64,6 +94,8 @@ fn parse_line(line: [u8]) -> Connection? {
 }
 
 fn parse_slot(word: Str) -> Slot? {
+  claim result == slot_named(word)
+
   (card, some(timeslot)) = word.cut('/') else return none
   Slot { card: try card.parse_digits(10), timeslot: try timeslot.parse_digits(10) }
 }
@@ -71,22 +103,84 @@ fn parse_slot(word: Str) -> Slot? {
 // Every line that shares a slot is reported, since any of them might be the one to change. Each
 // names only one other line, so that the report can't grow with the square of the table.
 fn double_assignments(entries: [Entry]) -> List<LineError> {
-  var lines_using = Map<Slot, List<Int>>()
-  for entry in entries {
-    for slot in [entry.connection.low, entry.connection.high] {
-      lines_using.get_or_insert(slot, []).push(entry.line_number)
+  claim every error in result {
+    any entry in entries {
+      entry.line_number == error.line_number and is_shared(entries, entry)
     }
   }
 
+  claim every entry in entries {
+    if is_shared(entries, entry) { has_error(result, entry.line_number) }
+  }
+
+  lines_using = lines_by_slot(entries)
   var errors = List<LineError>()
-  for entry in entries {
+  for at, entry in entries {
+    invariant every error in errors {
+      any user in entries {
+        user.line_number == error.line_number and is_shared(entries, user)
+      }
+    }
+
+    invariant every user in entries[..at] {
+      if is_shared(entries, user) { has_error(errors, user.line_number) }
+    }
+
+    spec before = errors
     for slot in [entry.connection.low, entry.connection.high] {
       if lines_using[slot].first_where(line => line != entry.line_number) is some(other_line) {
         problem = Problem.double_assigned(slot, other_line)
         errors.push(LineError { line_number: entry.line_number, problem })
       }
     }
+
+    prove every line: Int {
+      if has_error(before, line) { has_error(errors, line) }
+    }
+
+    prove (errors.size > before.size) == is_shared(entries, entry)
+    prove if errors.size > before.size { has_error(errors, entry.line_number) }
   }
 
   errors
+}
+
+fn lines_by_slot(entries: [Entry]) -> Map<Slot, List<Int>> {
+  claim every entry in entries {
+    lists(result, entry.connection.low, entry.line_number)
+      and lists(result, entry.connection.high, entry.line_number)
+  }
+
+  claim every slot, lines in result {
+    every line in lines { is_used_on(entries, slot, line) }
+  }
+
+  var lines_using = Map<Slot, List<Int>>()
+  for at, entry in entries {
+    invariant every done in entries[..at] {
+      lists(lines_using, done.connection.low, done.line_number)
+        and lists(lines_using, done.connection.high, done.line_number)
+    }
+
+    invariant every slot, lines in lines_using {
+      every line in lines { is_used_on(entries, slot, line) }
+    }
+
+    for slot in [entry.connection.low, entry.connection.high] {
+      lines_using.get_or_insert(slot, []).push(entry.line_number)
+    }
+  }
+
+  lines_using
+}
+
+pub spec fn has_error(errors: [LineError], line_number: Int) -> Bool {
+  any error in errors { error.line_number == line_number }
+}
+
+pub spec fn are_errors_of(lines: [List<u8>], first_line_number: Int, errors: [LineError]) -> Bool {
+  (every error in errors { is_at_fault(lines, error.line_number - first_line_number) })
+    and every at in 0..lines.size {
+      if is_at_fault(lines, at) { has_error(errors, first_line_number + at) }
+    }
 }

@@ -1,0 +1,48 @@
+// Terms and lemmas for the proofs of table_text.stet.
+part of table_text
+
+// Whether there's one entry for each connection on the first `count` lines, in order.
+spec fn are_entries_of(
+  lines: [List<u8>],
+  count: Int,
+  first_line_number: Int,
+  entries: [Entry],
+) -> Bool {
+  count <= lines.size
+    and (every entry in entries {
+      0 <= entry.line_number - first_line_number < count
+        and connection_on(lines[entry.line_number - first_line_number]) == entry.connection
+    })
+    and (every at in 0..count {
+      connection_on(lines[at]) is none
+        or any entry in entries { entry.line_number == first_line_number + at }
+    })
+    and every later in 0..entries.size {
+      every earlier in 0..later { entries[earlier].line_number < entries[later].line_number }
+    }
+}
+
+spec fn is_shared(entries: [Entry], entry: Entry) -> Bool {
+  any other in entries {
+    other.line_number != entry.line_number and share_a_slot(entry.connection, other.connection)
+  }
+}
+
+proof fn consistent_if_no_clash(lines: [List<u8>], first_line_number: Int, entries: [Entry]) {
+  require are_entries_of(lines, lines.size, first_line_number, entries)
+
+  claim every entry in entries {
+    is_shared(entries, entry) == is_at_fault(lines, entry.line_number - first_line_number)
+  }
+
+  claim is_consistent(entries.map(entry => entry.connection))
+    == every entry in entries { not is_shared(entries, entry) }
+}
+
+spec fn is_used_on(entries: [Entry], slot: Slot, line: Int) -> Bool {
+  any entry in entries { entry.line_number == line and takes(entry.connection, slot) }
+}
+
+spec fn lists(lines_using: Map<Slot, List<Int>>, slot: Slot, line: Int) -> Bool {
+  lines_using.get(slot) is some(lines) and lines.has(line)
+}

@@ -1,0 +1,49 @@
+// What the lines of a table mean. Only claims use this, and table_text.stet is proved against it.
+import ./connections { Connection, Slot, share_a_slot }
+
+// A line has to be UTF-8, and only spaces may follow a carriage return.
+pub spec fn is_readable(line: [u8]) -> Bool { is_utf8(line) and not line.trim_end().has('\r') }
+
+pub spec fn before_comment(line: [u8]) -> [u8] { line.cut('#').0 }
+
+// Whether a line is blank or only has a comment.
+pub spec fn is_spare(line: [u8]) -> Bool {
+  is_readable(line) and every char in utf8_chars(before_comment(line)) { is_blank_char(char) }
+}
+
+// A slot is CARD/TIMESLOT, in decimal digits.
+pub spec fn slot_named(word: [u8]) -> Slot? {
+  (card, some(timeslot)) = word.cut('/') else return none
+  Slot { card: try card.parse_digits(10), timeslot: try timeslot.parse_digits(10) }
+}
+
+// A line holds a connection if it has two different slots before any comment, and nothing else.
+pub spec fn connection_on(line: [u8]) -> Connection? {
+  if not is_readable(line) or is_spare(line) { return none }
+  [first, second] = before_comment(line).word_list() else return none
+  Connection.between(try slot_named(first), try slot_named(second))
+}
+
+pub spec fn is_malformed(line: [u8]) -> Bool { not is_spare(line) and connection_on(line) is none }
+
+// Whether the two lines both hold connections, and those share a slot.
+pub spec fn clash(line: [u8], other: [u8]) -> Bool {
+  connection_on(line) is some(a) and connection_on(other) is some(b) and share_a_slot(a, b)
+}
+
+pub spec fn is_at_fault(lines: [List<u8>], at: Int) -> Bool {
+  0 <= at < lines.size
+    and (is_malformed(lines[at])
+      or any other in 0..lines.size { other != at and clash(lines[at], lines[other]) })
+}
+
+pub spec fn has_no_fault(lines: [List<u8>]) -> Bool {
+  every at in 0..lines.size { not is_at_fault(lines, at) }
+}
+
+// The connections on the lines, in order.
+pub spec fn connections_on(lines: [List<u8>]) -> [Connection] {
+  last = lines.last() else return []
+  earlier = connections_on(lines[..lines.size - 1])
+  if connection_on(last) is some(connection) { earlier + [connection] } else { earlier }
+}

@@ -3,19 +3,24 @@
 part proofs/table_text
 
 import ./connections { Connection, Number, Slot, Table, is_consistent, share_a_slot, takes }
+import ./lines { has_no_break }
 import ./table_format {
   clash, connection_on, connections_on, has_no_fault, is_at_fault, is_malformed, slot_named,
 }
 
+pub type Word = Text where not it.has('\n') and not it.has('\r')
+
 pub type Problem =
   | not_two_slots
-  | not_a_slot(Text)
+  | not_a_slot(Word)
   | joined_to_itself(Slot)
   | double_assigned(Slot, other_line: Int)
   | stray_carriage_return
   | not_utf8
 
 pub fn Problem.message(self) -> Text {
+  claim has_no_break(result)
+
   match self {
     :not_two_slots => "expected two slots, as in 1/3 2/7"
     :not_a_slot(word) => "\"{word}\" isn't a slot: write CARD/TIMESLOT, as in 1/3"

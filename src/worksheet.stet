@@ -3,11 +3,14 @@
 // A mark goes at the end of its line, and the header always has the same size. So a line keeps its
 // number from one round to the next, and an error can name another line by the editor's number.
 import ./connections { Table }
-import ./table_text { LineError }
+import ./lines { add_line, has_no_break, is_one_line, is_whole }
+import ./table_format { connections_on, has_no_fault, is_at_fault }
+import ./table_text { LineError, are_errors_of, has_error }
 
 // Begins all that the tool writes. It's a comment, so a worksheet can be read as a table.
 const marker = "#>>"
 const gap = "  "
+const error_mark = "{gap}{marker} ERROR: "
 
 pub const byte_order_mark = "\u{feff}"
 
@@ -18,13 +21,21 @@ const instructions: List<Text> = [
 ]
 
 // The instructions and a line of status come before the technician's lines.
-const first_line_number = instructions.size + 2
+const header_size = instructions.size + 1
+const first_line_number = header_size + 1
 
 pub type Worksheet {
   pub readonly typed: List<u8>,  // The technician's lines, each ended by LF. They may not be UTF-8.
   pub readonly accepted: Table?,
   errors: List<LineError>,
 }
+  // It's accepted just if no line is at fault, and then has just the connections that were typed.
+  claim (@accepted is not none) == has_no_fault(@typed.line_list())
+  claim if @accepted is some(accepted) {
+    accepted.connections == connections_on(@typed.line_list())
+  }
+  claim are_errors_of(@typed.line_list(), first_line_number, @errors)
+  claim is_whole(@typed), every line in @typed.line_list() { is_one_line(line) }
 
 // Checks a table's text, or a worksheet that has come back from the editor.
 pub fn Worksheet.new(text: [u8]) -> Worksheet {
@@ -37,35 +48,97 @@ pub fn Worksheet.new(text: [u8]) -> Worksheet {
 }
 
 pub fn Worksheet.marked_text(self) -> List<u8> {
-  var text = List<u8>()
-  text.extend("{marker} {@status()}\n")
-  for line in instructions { text.extend("{marker} {line}\n") }
+  // Below the header, each line that's at fault has a mark after it, and the rest are as typed.
+  claim result.line_list().size == header_size + @typed.line_list().size
+  claim every at, line in @typed.line_list() {
+    is_shown_as(line, is_at_fault(@typed.line_list(), at), result.line_list()[header_size + at])
+  }
 
+  claim every at in 0..header_size { is_header_line(result.line_list()[at]) }
+
+  var text = @header()
   errors_by_line = @errors.group_by(error => error.line_number)
   for index, line in @typed.lines() {
-    text.extend(line)
-    if errors_by_line.get(first_line_number + index) is some(errors) {
-      text.extend("{gap}{marker} ERROR: {errors.map(error => error.problem.message()).join("; ")}")
+    invariant is_whole(text), text.line_list().size == header_size + index
+    invariant every at in 0..header_size { is_header_line(text.line_list()[at]) }
+    invariant every at in 0..index {
+      is_shown_as(
+        @typed.line_list()[at],
+        is_at_fault(@typed.line_list(), at),
+        text.line_list()[header_size + at],
+      )
     }
 
-    text.push('\n')
+    prove errors_by_line.has(first_line_number + index)
+      == has_error(@errors, first_line_number + index)
+    prove has_error(@errors, first_line_number + index) == is_at_fault(@typed.line_list(), index)
+    if errors_by_line.get(first_line_number + index) is some(errors) {
+      add_line(edit text, with_mark(line, errors))
+    } else {
+      add_line(edit text, line)
+    }
+  }
+
+  text
+}
+
+pub spec fn is_shown_as(typed: [u8], is_marked: Bool, shown: [u8]) -> Bool {
+  if is_marked {
+    shown.starts_with(typed + error_mark) and has_no_break(shown[typed.size..])
+  } else {
+    shown == typed
+  }
+}
+
+pub spec fn is_header_line(line: [u8]) -> Bool { line.starts_with(marker) and has_no_break(line) }
+
+fn with_mark(line: [u8], errors: [LineError]) -> List<u8> {
+  claim is_shown_as(line, true, result)
+
+  var marked = concat([line, error_mark])
+  for at, error in errors {
+    invariant is_shown_as(line, true, marked)
+
+    if at > 0 { marked.extend("; ") }
+    marked.extend(error.problem.message())
+  }
+
+  marked
+}
+
+fn Worksheet.header(self) -> List<u8> {
+  claim is_whole(result), result.line_list().size == header_size
+  claim every line in result.line_list() { is_header_line(line) }
+
+  var text = List<u8>()
+  add_line(edit text, "{marker} {@status()}")
+  for at, line in instructions {
+    invariant is_whole(text), text.line_list().size == at + 1
+    invariant every done in text.line_list() { is_header_line(done) }
+
+    add_line(edit text, "{marker} {line}")
   }
 
   text
 }
 
 fn Worksheet.status(self) -> Text {
+  claim has_no_break(result)
+
   first = @errors.first() else return "Edit the node's cross-connect table."
   count = @errors.size.with_noun("error", "errors")
   "NOT ACCEPTED: {count}, starting on line {first.line_number}. To give up, quit with no change."
 }
 
 fn without_marks(text: [u8]) -> List<u8> {
+  claim is_whole(result), every line in result.line_list() { is_one_line(line) }
+
+  proof lines.lines_have_no_end(text)
   var typed = List<u8>()
   for line in text.lines() {
-    kept = typed_on(line) else continue
-    typed.extend(kept)
-    typed.push('\n')
+    invariant is_whole(typed), every done in typed.line_list() { is_one_line(done) }
+
+    if typed_on(line) is some(kept) { add_line(edit typed, kept) }
   }
 
   typed
@@ -75,9 +148,14 @@ fn without_marks(text: [u8]) -> List<u8> {
 // byte-order marks and extra CRs, so that the result stays the same however often it goes through
 // the editor.
 fn typed_on(line: [u8]) -> List<u8>? {
+  proved require not line.has('\n')
+  claim if result is some(typed) { is_one_line(typed) }
+
   // Dropping a byte-order mark can bring the halves of a marker together.
   var kept = copy line
   while kept.contains(marker) or kept.contains(byte_order_mark) {
+    invariant not kept.has('\n')
+
     kept = cut_marks(kept).replace(byte_order_mark, "")
   }
 
@@ -89,8 +167,12 @@ fn typed_on(line: [u8]) -> List<u8>? {
 // A mark stops at a carriage return. If an editor ends its lines with CR alone, the whole file is
 // one line that starts with the header, and the table mustn't be dropped along with that.
 fn cut_marks(line: [u8]) -> List<u8> {
+  claim if not line.has('\n') { not result.has('\n') }
+
   var kept = List<u8>(), rest = line
   while rest.find_bytes(marker) is some(start) {
+    invariant if not line.has('\n') { not kept.has('\n') and not rest.has('\n') }
+
     (before, mark) = (rest[..start], rest[start..])
     kept.extend(before.strip_suffix(gap) else before.strip_suffix("\r") else before)
     rest = mark[mark.find_or_end('\r')..]

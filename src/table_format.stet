@@ -2,7 +2,9 @@
 import ./connections { Connection, Slot, share_a_slot }
 
 // A line has to be UTF-8, and only spaces may follow a carriage return.
-pub spec fn is_readable(line: [u8]) -> Bool { is_utf8(line) and not line.trim_end().has('\r') }
+pub spec fn is_readable(line: [u8]) -> Bool {
+  is_utf8(line) and every at in line.find_or_end('\r')..line.size { line[at].is_space() }
+}
 
 pub spec fn before_comment(line: [u8]) -> [u8] { line.cut('#').0 }
 
@@ -46,4 +48,8 @@ pub spec fn connections_on(lines: [List<u8>]) -> [Connection] {
   last = lines.last() else return []
   earlier = connections_on(lines[..lines.size - 1])
   if connection_on(last) is some(connection) { earlier + [connection] } else { earlier }
+}
+
+pub proof fn blank_line_is_spare(line: [u8]) {
+  claim if line.trim().size == 0 { is_spare(line) }
 }

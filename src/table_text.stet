@@ -77,8 +77,12 @@ pub fn parse(text: [u8], first_line_number: Size = 1) -> Table {
     return accepted
   }
 
+  spec malformed = errors
   errors.append(double_assignments(entries))
-  fail Rejected { errors: errors.sorted_by(error => error.line_number) }
+  spec clashes = errors[malformed.size..]
+  errors.sort_by(error => error.line_number)
+  proof both_kinds_are_kept(malformed, clashes, errors)
+  fail Rejected { errors }
 }
 
 // Returns none for a line that's blank or only has a comment.

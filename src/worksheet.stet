@@ -2,6 +2,8 @@
 //
 // A mark goes at the end of its line, and the header always has the same size. So a line keeps its
 // number from one round to the next, and an error can name another line by the editor's number.
+part proofs/worksheet
+
 import ./connections { Table }
 import ./lines { add_line, has_no_break, is_one_line, is_whole }
 import ./table_format { connections_on, has_no_fault, is_at_fault }
@@ -35,10 +37,16 @@ pub type Worksheet {
     accepted.connections == connections_on(@typed.line_list())
   }
   claim are_errors_of(@typed.line_list(), first_line_number, @errors)
-  claim is_whole(@typed), every line in @typed.line_list() { is_one_line(line) }
+  claim is_whole(@typed), every line in @typed.line_list() { is_plain(line) }
 
 // Checks a table's text, or a worksheet that has come back from the editor.
 pub fn Worksheet.new(text: [u8]) -> Worksheet {
+  // The tool's text is dropped, and nothing else is. This leaves out a text with a byte-order mark,
+  // a CR behind a marker, or more than one at the end of a line. Those are only tested.
+  claim if is_ordinary(text.line_list()) {
+    result.typed.line_list() == typed_lines(text.line_list())
+  }
+
   typed = without_marks(text)
   accepted = table_text.parse(typed, first_line_number) catch rejected {
     return Worksheet { typed, accepted: none, errors: rejected.errors }
@@ -131,12 +139,16 @@ fn Worksheet.status(self) -> Text {
 }
 
 fn without_marks(text: [u8]) -> List<u8> {
-  claim is_whole(result), every line in result.line_list() { is_one_line(line) }
+  claim is_whole(result), every line in result.line_list() { is_plain(line) }
+  claim if is_ordinary(text.line_list()) { result.line_list() == typed_lines(text.line_list()) }
 
   proof lines.lines_have_no_end(text)
   var typed = List<u8>()
-  for line in text.lines() {
-    invariant is_whole(typed), every done in typed.line_list() { is_one_line(done) }
+  for at, line in text.lines() {
+    invariant is_whole(typed), every done in typed.line_list() { is_plain(done) }
+    invariant if is_ordinary(text.line_list()) {
+      typed.line_list() == typed_lines(text.line_list()[..at])
+    }
 
     if typed_on(line) is some(kept) { add_line(edit typed, kept) }
   }
@@ -149,12 +161,16 @@ fn without_marks(text: [u8]) -> List<u8> {
 // the editor.
 fn typed_on(line: [u8]) -> List<u8>? {
   proved require not line.has('\n')
-  claim if result is some(typed) { is_one_line(typed) }
+  claim if result is some(typed) { is_plain(typed) }
+  claim if is_ordinary_line(line) {
+    if is_all_mark(line) { result is none } else { result == before_mark(line) }
+  }
 
   // Dropping a byte-order mark can bring the halves of a marker together.
   var kept = copy line
   while kept.contains(marker) or kept.contains(byte_order_mark) {
     invariant not kept.has('\n')
+    invariant if is_ordinary_line(line) { kept == line or kept == before_mark(line) }
 
     kept = cut_marks(kept).replace(byte_order_mark, "")
   }
@@ -168,10 +184,14 @@ fn typed_on(line: [u8]) -> List<u8>? {
 // one line that starts with the header, and the table mustn't be dropped along with that.
 fn cut_marks(line: [u8]) -> List<u8> {
   claim if not line.has('\n') { not result.has('\n') }
+  claim if is_ordinary_line(line) { result == before_mark(line) }
 
   var kept = List<u8>(), rest = line
   while rest.find_bytes(marker) is some(start) {
     invariant if not line.has('\n') { not kept.has('\n') and not rest.has('\n') }
+    invariant if is_ordinary_line(line) {
+      (kept.is_empty() and rest == line) or (kept == before_mark(line) and rest.is_empty())
+    }
 
     (before, mark) = (rest[..start], rest[start..])
     kept.extend(before.strip_suffix(gap) else before.strip_suffix("\r") else before)
@@ -183,4 +203,41 @@ fn cut_marks(line: [u8]) -> List<u8> {
   // The header leaves one CR behind, so that the line is an error, but doesn't add one each round.
   if line.starts_with(marker) and kept.starts_with("\r\r") { _ = kept.remove(0) }
   kept
+}
+
+// Whether a line has nothing that the tool would drop.
+pub spec fn is_plain(line: [u8]) -> Bool {
+  is_one_line(line) and not line.contains(marker) and not line.contains(byte_order_mark)
+}
+
+pub spec fn before_mark(line: [u8]) -> [u8] {
+  start = line.find_bytes(marker) else return line
+  line[..start].strip_suffix(gap) else line[..start]
+}
+
+pub spec fn is_all_mark(line: [u8]) -> Bool {
+  line.contains(marker) and before_mark(line).trim().size == 0
+}
+
+pub spec fn is_ordinary_line(line: [u8]) -> Bool {
+  is_plain(before_mark(line)) and not line[before_mark(line).size..].has('\r')
+}
+
+pub spec fn is_ordinary(lines: [List<u8>]) -> Bool {
+  every line in lines { is_ordinary_line(line) }
+}
+
+// The lines without their marks, leaving out those that only have a mark.
+pub spec fn typed_lines(lines: [List<u8>]) -> [List<u8>] {
+  last = lines.last() else return []
+  earlier = typed_lines(lines[..lines.size - 1])
+  if is_all_mark(last) { earlier } else { earlier + [before_mark(last)] }
+}
+
+// Whatever was typed, a worksheet that's closed with no change has just the same bytes.
+pub proof fn reopening_changes_nothing(sheet: Worksheet) {
+  claim Worksheet(sheet.marked_text()).typed == sheet.typed
+
+  shown = sheet.marked_text().line_list()
+  shown_lines_read_back(sheet.typed.line_list(), shown, shown.size)
 }

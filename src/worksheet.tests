@@ -76,6 +76,36 @@ test "reopening never loses or changes what was typed" (pieces: List<Piece>) {
   expect sheet.marked_text().contains("ERROR") == (sheet.accepted is none)
 }
 
+table OddPiece | text: Str {
+  connection   | "1/1 2/1"
+  comment      | " # a"
+  mark         | "#>> a"
+  spaced_mark  | "  #>> a"
+  split_mark   | "#\u{feff}>>"
+  order_mark   | "\u{feff}"
+  return_alone | "\r"
+  line_end     | "\n"
+}
+
+// What's typed between one CR or LF and the next.
+fn typed_parts(text: Str) -> List<Text> {
+  parts = text.replace("\u{feff}", "").split_in(ascii_set("\r\n"))
+  parts.map(part => "{part.cut_text("#>>").0.trim()}").filter(part => not part.is_empty())
+}
+
+// The claim on Worksheet.new leaves these texts out.
+test "among marks and carriage returns, nothing typed is lost or hidden" (pieces: List<OddPiece>) {
+  text = pieces.map(piece => piece.text).join("")
+  sheet = Worksheet(text)
+  expect typed_parts(sheet.typed.utf8_lossy()) == typed_parts(text)
+
+  is_behind_return = text.lines().any(line => not typed_parts(line.cut('\r').1 else "").is_empty())
+  connection_count = typed_parts(text).count(part => not part.starts_with("#"))
+  if sheet.accepted is some(accepted) {
+    expect not is_behind_return and accepted.connections.size == connection_count
+  }
+}
+
 test "a worksheet that's closed with no change is the same worksheet" (text: List<u8>) {
   sheet = Worksheet(text)
   expect Worksheet(sheet.marked_text()).typed == sheet.typed

@@ -46,3 +46,11 @@ spec fn is_used_on(entries: [Entry], slot: Slot, line: Int) -> Bool {
 spec fn lists(lines_using: Map<Slot, List<Int>>, slot: Slot, line: Int) -> Bool {
   lines_using.get(slot) is some(lines) and lines.has(line)
 }
+
+proof fn both_kinds_are_kept(malformed: [LineError], clashes: [LineError], errors: [LineError]) {
+  require is_permutation(errors, malformed + clashes)
+
+  claim every error in errors { malformed.has(error) or clashes.has(error) }
+  claim every error in malformed { has_error(errors, error.line_number) }
+  claim every error in clashes { has_error(errors, error.line_number) }
+}

@@ -1,5 +1,9 @@
 // Works out the commands that turn one table into another.
-import ./connections { Connection, Table, share_a_slot }
+part proofs/commands
+
+import ./connections { Connection, Slot, Table, share_a_slot }
+import ./lines { add_line, has_no_break, is_whole }
+import ./table_format { connection_on, slot_named }
 
 pub type Action = disconnect | connect
 
@@ -72,14 +76,39 @@ pub fn plan(current: Table, wanted: Table) -> List<Command> {
   commands
 }
 
+// How the craft terminal is taken to read a line: an action, and then a connection as a table has
+// it.
+pub spec fn command_on(line: [u8]) -> Command? {
+  (word, some(rest)) = line.cut(' ') else return none
+  connection = try connection_on(rest)
+  if word == "connect" { return Command { action: :connect, connection } }
+  if word == "disconnect" { return Command { action: :disconnect, connection } }
+  none
+}
+
 // The commands as the craft terminal takes them, one on each line.
-pub fn script(commands: [Command]) -> Text {
-  var text = ""
-  for command in commands {
-    text.add("{command.action.name} {command.connection.low} {command.connection.high}\n")
+pub fn script(commands: [Command]) -> List<u8> {
+  // The text reads back as just these commands, in order, and the last line is ended too.
+  claim is_whole(result), result.line_list().size == commands.size
+  claim every at, command in commands { command_on(result.line_list()[at]) == command }
+
+  var text = List<u8>()
+  for done, command in commands {
+    invariant is_whole(text), text.line_list().size == done
+    invariant every at in 0..done { command_on(text.line_list()[at]) == commands[at] }
+
+    add_line(edit text, command.line())
   }
 
   text
+}
+
+fn Command.line(self) -> Text {
+  claim has_no_break(result), command_on(result) == self
+
+  line = "{@action.name} {@connection.low} {@connection.high}"
+  proof command_reads_back(self, line)
+  line
 }
 
 // However far the technician gets with pasting, no slot carries two connections.

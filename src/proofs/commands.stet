@@ -1,0 +1,53 @@
+// Lemmas to show that a printed command reads back.
+part of commands
+
+spec fn slot_text(slot: Slot) -> [u8] { decimal(slot.card) + "/" + decimal(slot.timeslot) }
+
+spec fn is_slot_text(word: [u8]) -> Bool {
+  word.size > 0 and every c in word { '/' <= c <= '9' }
+}
+
+proof fn slot_reads_back(slot: Slot) {
+  claim is_slot_text(slot_text(slot)), slot_named(slot_text(slot)) == slot
+
+  number_reads_back(slot.card, 0)
+  number_reads_back(slot.timeslot, 0)
+  prove slot_text(slot).find('/') == decimal(slot.card).size
+}
+
+proof fn two_words_read_back(first: [u8], second: [u8]) {
+  require is_slot_text(first), is_slot_text(second)
+
+  claim (first + " " + second).word_list() == [first, second]
+}
+
+proof fn connection_reads_back(connection: Connection, line: [u8]) {
+  require line == slot_text(connection.low) + " " + slot_text(connection.high)
+
+  claim has_no_break(line), connection_on(line) == connection
+
+  slot_reads_back(connection.low)
+  slot_reads_back(connection.high)
+  two_words_read_back(slot_text(connection.low), slot_text(connection.high))
+  prove every c in line { c == ' ' or '/' <= c <= '9' }
+  utf8_ascii(line)
+  prove table_format.is_readable(line)
+  prove table_format.before_comment(line) == line
+  prove utf8_chars(line)[0] == line[0]
+  prove not table_format.is_spare(line)
+}
+
+proof fn command_reads_back(command: Command, line: [u8]) {
+  require line
+    == command.action.name.bytes
+      + " "
+      + slot_text(command.connection.low)
+      + " "
+      + slot_text(command.connection.high)
+
+  claim has_no_break(line), command_on(line) == command
+
+  size = command.action.name.size
+  connection_reads_back(command.connection, line[size + 1..])
+  prove line.find(' ') == size
+}

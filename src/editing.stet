@@ -9,8 +9,15 @@ pub type Stopped = canceled | gave_up
 // However this ends, `sheet` is left with the last text that the editor returned and wasn't blank.
 pub fn edit_until_consistent(edit sheet: Worksheet) -> Table {
   claim if succeeds { sheet.accepted == result }
+  claim if succeeds {
+    last editor.open returned saved and sheet == Worksheet(saved)
+  }
 
   loop {
+    invariant if last editor.open returned saved {
+      sheet == Worksheet(saved) and sheet.accepted is none
+    }
+
     edited = editor.open(sheet.marked_text())
 
     // A table with no connections still has its header, so this doesn't rule one out.

@@ -22,6 +22,9 @@ pub fn save_temporary(text: [u8]) -> Path {
 
 // Returns exactly the bytes that the editor saved.
 pub fn open(text: [u8]) -> List<u8> {
+  claim if succeeds { last run_on_terminal returned :exited(0) }
+  claim if succeeds { last io.read returned contents and result == contents }
+
   command = chosen_in("VISUAL") else chosen_in("EDITOR") else fail Failure.not_set
   file = save_temporary(text)
   status = run_on_terminal(command, file)

@@ -34,6 +34,34 @@ table Exit     | code: u8 {
 // `draft` is a file that already holds the technician's latest edits.
 type Failure { exit: Exit, message: Text, draft: Path? = none }
 
+// All that's printed is the commands from the table in TABLE to the one that the editor last saved.
+claim before io.write_stdout(printed) {
+  not io.write_stdout called
+    and last io.read_text returned exported
+    and last editor.open returned saved
+    and table_text.parse(exported.trim_prefix(worksheet.byte_order_mark)) returns current
+    and Worksheet(saved).accepted is some(wanted)
+    and printed == commands.script(commands.plan(current, wanted))
+}
+
+claim never uses Stdout except [io.write_stdout, cli.read, cli.report]  // These two are for --help.
+
+// The editor is reopened with what it last saved, and only if that has errors.
+claim before editor.open(shown) {
+  if last editor.open returned saved {
+    Worksheet(saved).accepted is none and shown == Worksheet(saved).marked_text()
+  }
+}
+
+// --save writes what was typed, once it's accepted. Apart from that, only temporary files change.
+claim before io.save_new(_, text) {
+  last editor.open returned saved
+    and Worksheet(saved).accepted is not none
+    and text == Worksheet(saved).typed
+}
+
+claim never uses files except [files.read, io.save_new, editor.open, editor.save_temporary]
+
 fn unusable(error: io.Error) -> Failure {
   Failure { exit: :cannot_start, message: error.unquoted() }
 }
@@ -131,6 +159,19 @@ fn keep_edits(sheet: Worksheet, failure: Failure) -> Failure {
 }
 
 fn run(options: Options) {
+  // TABLE is read once, and without --resume it's what the editor first shows.
+  claim before io.read_text(path, _) { path == options.current.path() and not io.read_text called }
+  claim before editor.open(shown) {
+    if options.resume is none and not editor.open called {
+      last io.read_text returned exported and shown == Worksheet(exported).marked_text()
+    }
+  }
+
+  // The commands are printed only once --save has worked, and a run that succeeds has printed them.
+  claim before io.save_new(path, _) { options.save is some(file) and path == file.path() }
+  claim before io.write_stdout(_) { options.save is none or io.save_new returned _ }
+  claim if succeeds { io.write_stdout returned _ }
+
   exported = read_text(options.current.path())
   current = parse_current(exported, options.current.text())
   if options.save is some(file) { check_name_is_free(file.path()) }

@@ -324,6 +324,65 @@ test "of two runs that save to one name at once, only the one that saved prints"
   })
 }
 
+// Adds a line that clashes, and mends it when it's marked. It exits with 1 if the disk fails it.
+fn mending_editor(_name: Str) -> u8 {
+  {
+    file: Path = "{Env.get("APP_FILE") else panic("the editor is told its file in APP_FILE")}"
+    text = io.read_text(file)
+    is_marked = text.contains("ERROR")
+    io.save(file, if is_marked { text.replace("1/4 2/3", "1/4 2/4") } else { text + "1/4 2/3\n" })
+    0
+  } catch _ {
+    1
+  }
+}
+
+test "whatever fails, commands come only with the saved table, and TABLE is left alone"
+    with scenarios {
+  scenarios.run(
+    main,
+    autostart: false,
+    settings: ["EDITOR=fake"],
+    files: [("node.xc", node.bytes)],
+    other_programs: mending_editor,
+    () => {
+      var outcome = CommandResult {}
+      simulate(() => { outcome = run_command("node.xc --save new.xc") })
+
+      edited = node + "1/4 2/4\n"
+      expect read_file("node.xc") == node
+      expect read_file("new.xc") is none or read_file("new.xc") == edited
+      if outcome.exit_code == 0 or outcome.stdout != "" {
+        expect outcome.stdout == "connect 1/4 2/4\n" and read_file("new.xc") == edited
+      }
+    },
+  )
+}
+
+table Trimming | text: Str {
+  space        | " \t"
+  wide_space   | "\u{a0}"
+  comment      | "# Zürich \u{fffd}"
+  mark         | "#>> 9/9 9/8"
+  order_mark   | "\u{feff}"
+  return_alone | "\r"
+  line_end     | "\n"
+}
+
+// TABLE is read as it is, and the worksheet without the tool's text. The two have to agree.
+test "a table that's closed with no change gets no commands, however it's written" (
+  lines: List<(List<Trimming>, List<Trimming>)>,
+) {
+  var text = ""
+  for timeslot, (before, after) in lines {
+    text.add(before.map(part => part.text).join(""))
+    text.add("1/{timeslot} 2/{timeslot}{after.map(part => part.text).join("")}\n")
+    current = parse_current(text, "node.xc") catch _ { return }
+    wanted = Worksheet(Worksheet(text).marked_text()).accepted
+    expect wanted?.connections == current.connections
+  }
+}
+
 // Six slots on two cards, so that generated tables often want the same ones.
 type SlotNumber = Int where 0 <= it <= 5
 
@@ -342,7 +401,7 @@ fn model_table(pairs: [(SlotNumber, SlotNumber)]) -> (Text, Map<Text, Text>) {
   (text, far_ends)
 }
 
-// The proofs are about tables and commands as values. This covers the text at either end.
+// This model shares nothing with the claims, so it would show a mistake in them too.
 test "pasting the printed text into a model of the node gives the table that was typed" (
   old_pairs: List<(SlotNumber, SlotNumber)>,
   new_pairs: List<(SlotNumber, SlotNumber)>,

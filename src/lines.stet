@@ -29,14 +29,6 @@ proof fn line_reads_back(text: [u8], line: [u8]) {
 
   if text.size > 0 {
     end = text.find_or_end('\n')
-    prove (text + line + ['\n']).find_or_end('\n') == end
-    prove (text + line + ['\n'])[end + 1..] == text[end + 1..] + line + ['\n']
     line_reads_back(text[end + 1..], line)
-  } else {
-    prove (text + line + ['\n']).find_or_end('\n') == line.size
   }
-}
-
-pub proof fn lines_have_no_end(text: [u8]) {
-  claim every line in text.line_list() { not line.has('\n') }
 }

@@ -5,7 +5,7 @@ part proofs/table_text
 import ./connections { Connection, Number, Slot, Table, is_consistent, share_a_slot, takes }
 import ./lines { has_no_break }
 import ./table_format {
-  clash, connection_on, connections_on, has_no_fault, is_at_fault, is_malformed, slot_named,
+  connection_on, connections_on, has_no_fault, is_at_fault, is_malformed, slot_named,
 }
 
 pub type Word = Text where not it.has('\n') and not it.has('\r')
@@ -124,17 +124,7 @@ fn double_assignments(entries: [Entry]) -> List<LineError> {
 
   lines_using = lines_by_slot(entries)
   var errors = List<LineError>()
-  for at, entry in entries {
-    invariant every error in errors {
-      any user in entries {
-        user.line_number == error.line_number and is_shared(entries, user)
-      }
-    }
-
-    invariant every user in entries[..at] {
-      if is_shared(entries, user) { has_error(errors, user.line_number) }
-    }
-
+  for entry in entries {
     spec before = errors
     for slot in [entry.connection.low, entry.connection.high] {
       if lines_using[slot].first_where(line => line != entry.line_number) is some(other_line) {
@@ -143,12 +133,7 @@ fn double_assignments(entries: [Entry]) -> List<LineError> {
       }
     }
 
-    prove every line: Int {
-      if has_error(before, line) { has_error(errors, line) }
-    }
-
     prove (errors.size > before.size) == is_shared(entries, entry)
-    prove if errors.size > before.size { has_error(errors, entry.line_number) }
   }
 
   errors

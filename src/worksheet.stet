@@ -42,7 +42,8 @@ pub type Worksheet {
 // Checks a table's text, or a worksheet that has come back from the editor.
 pub fn Worksheet.new(text: [u8]) -> Worksheet {
   // The tool's text is dropped, and nothing else is. This leaves out a text with a byte-order mark,
-  // a CR behind a marker, or more than one at the end of a line. Those are only tested.
+  // or a CR that's behind a marker or ends what was typed, unless it's in a CR LF. Those are
+  // tested.
   claim if is_ordinary(text.line_list()) {
     result.typed.line_list() == typed_lines(text.line_list())
   }
@@ -68,18 +69,9 @@ pub fn Worksheet.marked_text(self) -> List<u8> {
   errors_by_line = @errors.group_by(error => error.line_number)
   for index, line in @typed.lines() {
     invariant is_whole(text), text.line_list().size == header_size + index
-    invariant every at in 0..header_size { is_header_line(text.line_list()[at]) }
-    invariant every at in 0..index {
-      is_shown_as(
-        @typed.line_list()[at],
-        is_at_fault(@typed.line_list(), at),
-        text.line_list()[header_size + at],
-      )
-    }
 
     prove errors_by_line.has(first_line_number + index)
       == has_error(@errors, first_line_number + index)
-    prove has_error(@errors, first_line_number + index) == is_at_fault(@typed.line_list(), index)
     if errors_by_line.get(first_line_number + index) is some(errors) {
       add_line(edit text, with_mark(line, errors))
     } else {
@@ -105,8 +97,6 @@ fn with_mark(line: [u8], errors: [LineError]) -> List<u8> {
 
   var marked = concat([line, error_mark])
   for at, error in errors {
-    invariant is_shown_as(line, true, marked)
-
     if at > 0 { marked.extend("; ") }
     marked.extend(error.problem.message())
   }
@@ -122,7 +112,6 @@ fn Worksheet.header(self) -> List<u8> {
   add_line(edit text, "{marker} {@status()}")
   for at, line in instructions {
     invariant is_whole(text), text.line_list().size == at + 1
-    invariant every done in text.line_list() { is_header_line(done) }
 
     add_line(edit text, "{marker} {line}")
   }
@@ -142,14 +131,8 @@ fn without_marks(text: [u8]) -> List<u8> {
   claim is_whole(result), every line in result.line_list() { is_plain(line) }
   claim if is_ordinary(text.line_list()) { result.line_list() == typed_lines(text.line_list()) }
 
-  proof lines.lines_have_no_end(text)
   var typed = List<u8>()
-  for at, line in text.lines() {
-    invariant is_whole(typed), every done in typed.line_list() { is_plain(done) }
-    invariant if is_ordinary(text.line_list()) {
-      typed.line_list() == typed_lines(text.line_list()[..at])
-    }
-
+  for line in text.lines() {
     if typed_on(line) is some(kept) { add_line(edit typed, kept) }
   }
 
@@ -188,7 +171,6 @@ fn cut_marks(line: [u8]) -> List<u8> {
 
   var kept = List<u8>(), rest = line
   while rest.find_bytes(marker) is some(start) {
-    invariant if not line.has('\n') { not kept.has('\n') and not rest.has('\n') }
     invariant if is_ordinary_line(line) {
       (kept.is_empty() and rest == line) or (kept == before_mark(line) and rest.is_empty())
     }

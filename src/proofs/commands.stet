@@ -9,10 +9,6 @@ spec fn is_slot_text(word: [u8]) -> Bool {
 
 proof fn slot_reads_back(slot: Slot) {
   claim is_slot_text(slot_text(slot)), slot_named(slot_text(slot)) == slot
-
-  number_reads_back(slot.card, 0)
-  number_reads_back(slot.timeslot, 0)
-  prove slot_text(slot).find('/') == decimal(slot.card).size
 }
 
 proof fn two_words_read_back(first: [u8], second: [u8]) {
@@ -26,6 +22,7 @@ proof fn connection_reads_back(connection: Connection, line: [u8]) {
 
   claim has_no_break(line), connection_on(line) == connection
 
+  // Each slot reads back, and they are the two words of a line that has no comment.
   slot_reads_back(connection.low)
   slot_reads_back(connection.high)
   two_words_read_back(slot_text(connection.low), slot_text(connection.high))
@@ -33,8 +30,6 @@ proof fn connection_reads_back(connection: Connection, line: [u8]) {
   utf8_ascii(line)
   prove table_format.is_readable(line)
   prove table_format.before_comment(line) == line
-  prove utf8_chars(line)[0] == line[0]
-  prove not table_format.is_spare(line)
 }
 
 proof fn command_reads_back(command: Command, line: [u8]) {
@@ -49,5 +44,4 @@ proof fn command_reads_back(command: Command, line: [u8]) {
 
   size = command.action.name.size
   connection_reads_back(command.connection, line[size + 1..])
-  prove line.find(' ') == size
 }

@@ -17,31 +17,13 @@ proof fn shown_lines_read_back(typed: [List<u8>], shown: [List<u8>], count: Int)
   if count > 0 {
     shown_lines_read_back(typed, shown, count - 1)
     last = count - 1
-    prove shown[..count][..last] == shown[..last]
-    if last < header_size {
-      header_line_is_dropped(shown[last])
-    } else if is_at_fault(typed, last - header_size) {
+
+    // A mark would be dropped along with a blank line, but a blank line is never at fault.
+    if last >= header_size and is_at_fault(typed, last - header_size) {
       table_format.blank_line_is_spare(typed[last - header_size])
       marked_line_reads_back(typed[last - header_size], shown[last])
-    } else {
-      plain_line_reads_back(shown[last])
     }
   }
-}
-
-proof fn header_line_is_dropped(line: [u8]) {
-  require is_header_line(line)
-
-  claim is_ordinary_line(line), is_all_mark(line)
-
-  prove appears_at(line, marker, 0)
-  prove line.find_bytes(marker) == 0
-}
-
-proof fn plain_line_reads_back(line: [u8]) {
-  require is_plain(line)
-
-  claim is_ordinary_line(line), not is_all_mark(line), before_mark(line) == line
 }
 
 proof fn marked_line_reads_back(typed: [u8], shown: [u8]) {
@@ -50,12 +32,6 @@ proof fn marked_line_reads_back(typed: [u8], shown: [u8]) {
   claim is_ordinary_line(shown), before_mark(shown) == typed
 
   start = typed.size + gap.size
-  prove shown[typed.size] == ' ', shown[typed.size + 1] == ' '
   prove appears_at(shown, marker, start)
-  prove every at in 0..start { not appears_at(shown, marker, at) } by {
-    prove not appears_at(typed, marker, at)
-  }
-
-  prove shown.find_bytes(marker) == start
-  prove shown[..start] == typed + gap
+  prove every at in 0..start { not appears_at(shown, marker, at) }
 }

@@ -48,7 +48,14 @@ pub fn Worksheet.new(text: [u8]) -> Worksheet {
     result.typed.line_list() == typed_lines(text.line_list())
   }
 
+  // No mark can hide a connection that follows a CR alone, so the table isn't accepted without it.
+  claim if any line in text.line_list() { has_digit_after_return(line) } { result.accepted is none }
+
   typed = without_marks(text)
+  prove every at, line in typed.line_list() {
+    if has_digit_after_return(line) { is_at_fault(typed.line_list(), at) }
+  }
+
   accepted = table_text.parse(typed, first_line_number) catch rejected {
     return Worksheet { typed, accepted: none, errors: rejected.errors }
   }
@@ -131,8 +138,16 @@ fn without_marks(text: [u8]) -> List<u8> {
   claim is_whole(result), every line in result.line_list() { is_plain(line) }
   claim if is_ordinary(text.line_list()) { result.line_list() == typed_lines(text.line_list()) }
 
+  claim if any line in text.line_list() { has_digit_after_return(line) } {
+    any line in result.line_list() { has_digit_after_return(line) }
+  }
+
   var typed = List<u8>()
-  for line in text.lines() {
+  for at, line in text.lines() {
+    invariant if any done in text.line_list()[..at] { has_digit_after_return(done) } {
+      any done in typed.line_list() { has_digit_after_return(done) }
+    }
+
     if typed_on(line) is some(kept) { add_line(edit typed, kept) }
   }
 
@@ -145,6 +160,7 @@ fn without_marks(text: [u8]) -> List<u8> {
 fn typed_on(line: [u8]) -> List<u8>? {
   proved require not line.has('\n')
   claim if result is some(typed) { is_plain(typed) }
+  claim if has_digit_after_return(line) { result is some(typed) and has_digit_after_return(typed) }
   claim if is_ordinary_line(line) {
     if is_all_mark(line) { result is none } else { result == before_mark(line) }
   }
@@ -153,9 +169,12 @@ fn typed_on(line: [u8]) -> List<u8>? {
   var kept = copy line
   while kept.contains(marker) or kept.contains(byte_order_mark) {
     invariant not kept.has('\n')
+    invariant if has_digit_after_return(line) { has_digit_after_return(kept) }
     invariant if is_ordinary_line(line) { kept == line or kept == before_mark(line) }
 
-    kept = cut_marks(kept).replace(byte_order_mark, "")
+    unmarked = cut_marks(kept)
+    proof digit_outlasts_order_marks(unmarked)
+    kept = unmarked.replace(byte_order_mark, "")
   }
 
   if line.contains(marker) and kept.trim().is_empty() { return none }
@@ -168,6 +187,7 @@ fn typed_on(line: [u8]) -> List<u8>? {
 fn cut_marks(line: [u8]) -> List<u8> {
   claim if not line.has('\n') { not result.has('\n') }
   claim if is_ordinary_line(line) { result == before_mark(line) }
+  claim if has_digit_after_return(line) { has_digit_after_return(result) }
 
   var kept = List<u8>(), rest = line
   while rest.find_bytes(marker) is some(start) {
@@ -175,11 +195,19 @@ fn cut_marks(line: [u8]) -> List<u8> {
       (kept.is_empty() and rest == line) or (kept == before_mark(line) and rest.is_empty())
     }
 
+    invariant if has_digit_after_return(line) {
+      has_digit_after_return(kept) or has_digit_after_return(rest)
+    }
+
     (before, mark) = (rest[..start], rest[start..])
-    kept.extend(before.strip_suffix(gap) else before.strip_suffix("\r") else before)
+    typed = before.strip_suffix(gap) else before.strip_suffix("\r") else before
+    proof digit_is_outside_mark(rest, start, typed)
+    proof digit_is_in_join(kept, typed)
+    kept.extend(typed)
     rest = mark[mark.find_or_end('\r')..]
   }
 
+  proof digit_is_in_join(kept, rest)
   kept.extend(rest)
 
   // The header leaves one CR behind, so that the line is an error, but doesn't add one each round.
@@ -207,6 +235,10 @@ pub spec fn is_ordinary_line(line: [u8]) -> Bool {
 
 pub spec fn is_ordinary(lines: [List<u8>]) -> Bool {
   every line in lines { is_ordinary_line(line) }
+}
+
+pub spec fn has_digit_after_return(line: [u8]) -> Bool {
+  any at in 1..line.size { line[at - 1] == '\r' and '0' <= line[at] <= '9' }
 }
 
 // The lines without their marks, leaving out those that only have a mark.

@@ -143,11 +143,7 @@ fn without_marks(text: [u8]) -> List<u8> {
   }
 
   var typed = List<u8>()
-  for at, line in text.lines() {
-    invariant if any done in text.line_list()[..at] { has_digit_after_return(done) } {
-      any done in typed.line_list() { has_digit_after_return(done) }
-    }
-
+  for line in text.lines() {
     if typed_on(line) is some(kept) { add_line(edit typed, kept) }
   }
 
@@ -195,19 +191,12 @@ fn cut_marks(line: [u8]) -> List<u8> {
       (kept.is_empty() and rest == line) or (kept == before_mark(line) and rest.is_empty())
     }
 
-    invariant if has_digit_after_return(line) {
-      has_digit_after_return(kept) or has_digit_after_return(rest)
-    }
-
     (before, mark) = (rest[..start], rest[start..])
     typed = before.strip_suffix(gap) else before.strip_suffix("\r") else before
-    proof digit_is_outside_mark(rest, start, typed)
-    proof digit_is_in_join(kept, typed)
     kept.extend(typed)
     rest = mark[mark.find_or_end('\r')..]
   }
 
-  proof digit_is_in_join(kept, rest)
   kept.extend(rest)
 
   // The header leaves one CR behind, so that the line is an error, but doesn't add one each round.

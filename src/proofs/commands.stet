@@ -11,12 +11,6 @@ proof fn slot_reads_back(slot: Slot) {
   claim is_slot_text(slot_text(slot)), slot_named(slot_text(slot)) == slot
 }
 
-proof fn two_words_read_back(first: [u8], second: [u8]) {
-  require is_slot_text(first), is_slot_text(second)
-
-  claim (first + " " + second).word_list() == [first, second]
-}
-
 proof fn connection_reads_back(connection: Connection, line: [u8]) {
   require line == slot_text(connection.low) + " " + slot_text(connection.high)
 
@@ -25,7 +19,6 @@ proof fn connection_reads_back(connection: Connection, line: [u8]) {
   // Each slot reads back, and they are the two words of a line that has no comment.
   slot_reads_back(connection.low)
   slot_reads_back(connection.high)
-  two_words_read_back(slot_text(connection.low), slot_text(connection.high))
   prove every c in line { c == ' ' or '/' <= c <= '9' }
   utf8_ascii(line)
   prove table_format.is_readable(line)

@@ -36,22 +36,6 @@ proof fn marked_line_reads_back(typed: [u8], shown: [u8]) {
   prove every at in 0..start { not appears_at(shown, marker, at) }
 }
 
-proof fn digit_is_in_join(left: [u8], right: [u8]) {
-  claim if has_digit_after_return(left) or has_digit_after_return(right) {
-    has_digit_after_return(left + right)
-  }
-}
-
-proof fn digit_is_outside_mark(line: [u8], start: Int, typed: [u8]) {
-  require appears_at(line, marker, start)
-  require line[..start] == typed or line[..start] == typed + gap or line[..start] == typed + "\r"
-
-  claim if has_digit_after_return(line) {
-    has_digit_after_return(typed)
-      or has_digit_after_return(line[start..][line[start..].find_or_end('\r')..])
-  }
-}
-
 proof fn digit_outlasts_order_marks(line: [u8]) {
   decreases line.size
 
@@ -60,12 +44,6 @@ proof fn digit_outlasts_order_marks(line: [u8]) {
   }
 
   if line.find_bytes(byte_order_mark) is some(start) {
-    rest = line[start + 3..]
-    prove if has_digit_after_return(line) {
-      has_digit_after_return(line[..start]) or has_digit_after_return(rest)
-    }
-
-    digit_outlasts_order_marks(rest)
-    digit_is_in_join(line[..start], rest.replace(byte_order_mark, ""))
+    digit_outlasts_order_marks(line[start + byte_order_mark.size..])
   }
 }

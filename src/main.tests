@@ -231,6 +231,13 @@ test "a current table that's missing or inconsistent is refused before any editi
   })
 }
 
+test "a missing draft or a wrong option is refused before any editing" with scenarios {
+  with_saves([], () => {
+    outcome = run_command(each("node.xc --resume missing.xc", "node.xc --unknown", ""))
+    expect outcome.exit_code == 2 and outcome.stdout == "" and shown(1) is none
+  })
+}
+
 test "with no editor set, it says how to set one" with scenarios {
   scenarios.run(main, autostart: false, files: [("node.xc", node.bytes)], () => {
     expect run_command("node.xc") == CommandResult {

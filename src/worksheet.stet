@@ -155,6 +155,7 @@ fn without_marks(text: [u8]) -> List<u8> {
 // the editor.
 fn typed_on(line: [u8]) -> List<u8>? {
   proved require not line.has('\n')
+  claim terminates
   claim if result is some(typed) { is_plain(typed) }
   claim if has_digit_after_return(line) { result is some(typed) and has_digit_after_return(typed) }
   claim if is_ordinary_line(line) {
@@ -164,6 +165,7 @@ fn typed_on(line: [u8]) -> List<u8>? {
   // Dropping a byte-order mark can bring the halves of a marker together.
   var kept = copy line
   while kept.contains(marker) or kept.contains(byte_order_mark) {
+    decreases kept.size
     invariant not kept.has('\n')
     invariant if has_digit_after_return(line) { has_digit_after_return(kept) }
     invariant if is_ordinary_line(line) { kept == line or kept == before_mark(line) }
@@ -184,9 +186,12 @@ fn cut_marks(line: [u8]) -> List<u8> {
   claim if not line.has('\n') { not result.has('\n') }
   claim if is_ordinary_line(line) { result == before_mark(line) }
   claim if has_digit_after_return(line) { has_digit_after_return(result) }
+  claim if line.contains(marker) { result.size < line.size } else { result == line }
 
   var kept = List<u8>(), rest = line
   while rest.find_bytes(marker) is some(start) {
+    invariant (kept.is_empty() and rest == line)
+      or (line.contains(marker) and kept.size + rest.size < line.size)
     invariant if is_ordinary_line(line) {
       (kept.is_empty() and rest == line) or (kept == before_mark(line) and rest.is_empty())
     }

@@ -37,20 +37,53 @@ errors. If the table had been reopened, your edits are kept in a draft, which `-
 | Exit code | Meaning |
 |-|-|
 | 0 | The table was accepted, and its commands, if any, were printed. |
-| 1 | You canceled or gave up, or the editor failed. There are no commands. |
+| 1 | You canceled or gave up, or the editor failed or saved UTF-16. There are no commands. |
 | 2 | It couldn't start: a wrong option, no editor, or a file that's unreadable, inconsistent or in the way. |
 | 3 | The new table couldn't be saved, or the commands couldn't all be printed. Don't paste any. |
 
 ## What's proved and what's tested
-These are proved for all tables, once they've been read from their text:
-- A list of connections is accepted if, and only if, no slot is in more than one of them.
+A line is *at fault* if it isn't UTF-8, has a stray carriage return, is neither blank nor a comment
+nor a connection, or shares a slot with another line. src/table_format.stet says so exactly.
+
+These are proved, for every text:
+- A table is accepted if, and only if, no line is at fault. It then has just the connections on its
+  lines, and no slot is in more than one of them.
+- The editor is reopened only if what it saved has errors. Each line that's at fault then has a mark
+  after it, and no other line has.
+- Closing a reopened table with no change gives back every byte of your lines, even if they aren't
+  UTF-8.
+- Reading a save drops the tool's `#>>` text with its indent, and the CR of a CR LF, and nothing
+  else. That's only tested if the save has a byte-order mark, or another CR that's behind `#>>` or
+  ends what you typed.
+- A save isn't accepted if a digit follows a CR alone, so the header can't hide connections that
+  way.
+- Apart from `--help`, all that the tool prints on standard output is the commands from TABLE's
+  table to the one that the editor last saved. It prints them only if the editor exited with 0 and
+  any `--save` has worked, and `--save` writes just your lines.
+- The printed text reads back as those commands, one on each line.
 - Applying the commands to the old table gives exactly the new one.
 - Each connect finds both of its slots free, and each disconnect finds its connection there.
 - A connection that's in both tables gets no command, whichever way round it's written.
-- If you stop pasting after any command, no slot carries two connections, and every connection
-  that you didn't change is still up.
+- If you stop pasting after any command, no slot carries two connections, and every connection that
+  you didn't change is still up.
 
-The rest is only tested: reading the text, marking the errors, keeping what you typed, running the
-editor, drafts, `--save` and printing the commands as text. One test pastes that text into a model of
-the node for generated tables, and another edits 200,000 connections. Nothing checks that TABLE
-matches the real node.
+The proofs are about runs that don't crash or run out of memory. They stop at the editor's file and
+at standard output, and the node in them is a model. Nothing checks that TABLE matches the real
+node, or that its craft terminal takes these words.
+
+These are only tested:
+- Choosing and running the editor, and that its file is private.
+- That an accepted table goes on to get its commands, and the exit codes.
+- Canceling, giving up, drafts, `--resume` and saves in UTF-16.
+- The words of each error, and which other line it names.
+- That TABLE's own text, closed with no change, has the same connections as TABLE.
+- That the disconnects come first, the order among them and among the connects, and which slot a
+  command names first.
+- That kills, power cuts and disk faults leave TABLE alone, and never give commands without the
+  whole of the `--save` file.
+
+One test pastes the printed text into a separate model of the node for generated tables, and another
+edits 200,000 connections.
+
+These are checked at run time: the limits in package.stet, on which files the tool may use, and that
+a word quoted in an error has no line break. The editor isn't bound by the limits.

@@ -53,6 +53,12 @@ fn run_leaving_draft(arguments: Str) -> (CommandResult, Text) {
   (CommandResult { ..outcome, stderr }, draft.trim())
 }
 
+// What's in each of the drafts that a run's messages name, in order.
+fn named_drafts(outcome: CommandResult) -> List<List<u8>> {
+  names = outcome.stderr.lines().filter_map(line => line.cut_text(" add --resume ").1)
+  names.map(name => read_file_bytes(name) else panic("there's no draft called {name}"))
+}
+
 test "an edit prints the disconnects and then the connects" with scenarios {
   with_saves(["2/1 1/1\n1/2 2/3\n1/3 2/2\n"], () => {
     expect run_command("node.xc") == CommandResult {
@@ -263,6 +269,16 @@ test "an earlier round's edits are kept if a later one is canceled or crashes" w
     (result, draft) = run_leaving_draft("node.xc")
     expect result.exit_code == 1 and result.stdout == ""
     expect read_file(draft) == read_file("shown-2")
+  })
+}
+
+test "an earlier round's edits are kept if the editor crashes partway through a save"
+    with scenarios {
+  with_saves(["1/1 2/1\n1/2 2/1\n", "1/1 2"], () => {
+    write_file("crash-2", "")
+    outcome = run_command("node.xc")
+    expect outcome.exit_code == 1 and outcome.stdout == ""
+    expect named_drafts(outcome) == ["1/1 2", Worksheet("1/1 2/1\n1/2 2/1\n").marked_text()]
   })
 }
 

@@ -282,6 +282,24 @@ test "an earlier round's edits are kept if the editor crashes partway through a 
   })
 }
 
+// The second save is any part of the reopened table, with any bytes after it, and maybe in UTF-16.
+test "however a run ends without commands, the table that was last reopened is in a draft" (
+  kept_size: u16,
+  added: List<u8>,
+  is_wide: Bool,
+  crashes: Bool,
+) with scenarios {
+  edited = "1/1 2/1  # an hour's work\n1/2 2/1\n"
+  reopened = Worksheet(edited).marked_text()
+  left = concat([reopened[..Int(kept_size) % (reopened.size + 1)], added])
+  with_saves([edited, if is_wide { left.flat_map(byte => [byte, 0]) } else { left }], () => {
+    if crashes { write_file("crash-2", "") }
+    outcome = run_command("node.xc")
+    last_shown = read_file_bytes("shown-3") else reopened
+    expect outcome.exit_code == 0 or named_drafts(outcome).has(last_shown)
+  })
+}
+
 test "if the commands can't be printed, it says so and keeps the edits" with scenarios {
   with_saves(["1/1 2/1\n"], () => {
     process = start_command("node.xc")

@@ -31,8 +31,8 @@ table Exit     | code: u8 {
   output_lost  | 3
 }
 
-// `draft` is a file that already holds the technician's latest edits.
-type Failure { exit: Exit, message: Text, draft: Path? = none }
+// `drafts` are the files that hold the technician's edits, with the latest first.
+type Failure { exit: Exit, message: Text, drafts: List<Path> = [] }
 
 // All that's printed is the commands from the table in TABLE to the one that the editor last saved.
 claim before io.write_stdout(printed) {
@@ -94,7 +94,8 @@ fn parse_current(text: Str, name: Str) -> Table {
 }
 
 fn not_accepted(reason: Str, draft: Path? = none) -> Failure {
-  Failure { exit: :not_accepted, message: "no commands: {reason}", draft }
+  drafts: List<Path> = if draft is some(file) { [file] } else { [] }
+  Failure { exit: :not_accepted, message: "no commands: {reason}", drafts }
 }
 
 fn describe(status: exec.ExitStatus) -> Text {
@@ -155,7 +156,7 @@ fn keep_edits(sheet: Worksheet, failure: Failure) -> Failure {
     return Failure { ..failure, message: "{failure.message}\nxconnect: {lost.trim_end()}" }
   }
 
-  Failure { ..failure, draft }
+  Failure { ..failure, drafts: failure.drafts + [draft] }
 }
 
 fn run(options: Options) {
@@ -188,8 +189,8 @@ fn run(options: Options) {
     if options.save is some(file) { save_table(file.path(), sheet) }
     print_commands(current, wanted)
   } catch failure {
-    has_unsaved_edits = failure.draft is none and sheet.typed != opened.typed
-    fail if has_unsaved_edits { keep_edits(sheet, failure) } else { failure }
+    // A draft that the editor left is no substitute, since it may have died while writing that.
+    fail if sheet.typed != opened.typed { keep_edits(sheet, failure) } else { failure }
   }
 }
 
@@ -197,8 +198,14 @@ fn main() -> u8 {
   options = cli.read<Options>("xconnect") catch e { return cli.report(e) }
   run(options) catch failure {
     io.print_error("xconnect: {failure.message}")
-    if failure.draft is some(draft) {
-      io.print_error("xconnect: to go on with your edits, add --resume {draft.display()}")
+    for at, draft in failure.drafts {
+      purpose = if at == 0 {
+        "go on with your edits"
+      } else {
+        "go back to the table before that save"
+      }
+
+      io.print_error("xconnect: to {purpose}, add --resume {draft.display()}")
     }
 
     return failure.exit.code

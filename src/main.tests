@@ -263,6 +263,28 @@ test "a draft can be resumed, and its commands start from the current table" wit
   })
 }
 
+test "a blank draft is refused, and not taken for a table with no connections" with scenarios {
+  with_saves([], () => {
+    write_file("draft.xc", each("", " \r\n", "\u{feff}"))
+    expect run_command("node.xc --resume draft.xc") == CommandResult {
+      exit_code: 2,
+      stderr: "xconnect: draft.xc is blank, so it has no edits to resume\n",
+    }
+
+    expect shown(1) is none
+  })
+}
+
+test "a blank file that a failed editor leaves isn't offered as a draft" with scenarios {
+  with_saves([""], () => {
+    write_file("crash-1", "")
+    expect run_command("node.xc") == CommandResult {
+      exit_code: 1,
+      stderr: "xconnect: no commands: the editor exited with code 1\n",
+    }
+  })
+}
+
 test "an earlier round's edits are kept if a later one is canceled or crashes" with scenarios {
   with_saves(["1/1 2/1\n1/2 2/1\n"], () => {
     write_file(each("save-2", "crash-2"), "")

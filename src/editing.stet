@@ -10,18 +10,16 @@ pub type Stopped = canceled | gave_up
 pub fn edit_until_consistent(edit sheet: Worksheet) -> Table {
   claim if succeeds { sheet.accepted == result }
   claim if succeeds {
-    last editor.open returned saved and sheet == Worksheet(saved)
+    last editor.open returned saved and not editor.is_blank(saved) and sheet == Worksheet(saved)
   }
 
   loop {
     invariant if last editor.open returned saved {
-      sheet == Worksheet(saved) and sheet.accepted is none
+      not editor.is_blank(saved) and sheet == Worksheet(saved) and sheet.accepted is none
     }
 
     edited = editor.open(sheet.marked_text())
-
-    // A table with no connections still has its header, so this doesn't rule one out.
-    if edited.utf8() is some(text) and text.is_blank() { fail Stopped.canceled }
+    if editor.is_blank(edited) { fail Stopped.canceled }
 
     revised = Worksheet(edited)
     is_unchanged = revised.typed == sheet.typed

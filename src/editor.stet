@@ -38,6 +38,9 @@ pub fn open(text: [u8]) -> List<u8> {
   saved
 }
 
+// Such a file isn't a table. One with no connections still has its header, or a comment.
+pub fn is_blank(text: [u8]) -> Bool { text.utf8() is some(chars) and chars.is_blank() }
+
 // Such a file can't be reopened with marks, since they would leave it readable in no encoding.
 // No table has a line that starts with a NUL, and in UTF-16 nearly every line does.
 pub fn is_utf16(text: [u8]) -> Bool { text.contains("\n\0") }

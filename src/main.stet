@@ -53,6 +53,16 @@ claim before editor.open(shown) {
   }
 }
 
+// A blank file is never taken for a table, since that would disconnect everything. `run` has the
+// same claim for a draft.
+claim before editor.open(_) {
+  if last editor.open returned saved { not editor.is_blank(saved) }
+}
+
+claim before io.write_stdout(_) {
+  last editor.open returned saved and not editor.is_blank(saved)
+}
+
 // --save writes what was typed, once it's accepted. Apart from that, only temporary files change.
 claim before io.save_new(_, text) {
   last editor.open returned saved
@@ -165,6 +175,15 @@ fn run(options: Options) {
   claim before editor.open(shown) {
     if options.resume is none and not editor.open called {
       last io.read_text returned exported and shown == Worksheet(exported).marked_text()
+    }
+  }
+
+  // With --resume it first shows the draft, which isn't blank.
+  claim before editor.open(shown) {
+    if options.resume is some(draft) and not editor.open called {
+      last io.read(path: draft.path()) returned text
+        and not editor.is_blank(text)
+        and shown == Worksheet(text).marked_text()
     }
   }
 

@@ -44,6 +44,7 @@
   written, the edits are printed on standard error.
 - If the editor changes a reopened table and then fails, or saves UTF-16, there are two drafts: the
   file as the editor left it, and then the table as it was reopened.
+- A blank file is never a draft, and `--resume` refuses one.
 - A draft is a whole table. If TABLE has changed since it was made, resuming it undoes that change.
 - TABLE is read once, before the editor opens.
 - Standard output has only commands, even when it's redirected, since the editor draws on the

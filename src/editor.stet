@@ -29,7 +29,8 @@ pub fn open(text: [u8]) -> List<u8> {
   file = save_temporary(text)
   status = run_on_terminal(command, file)
   saved = io.read(file)
-  if status != :exited(0) and saved != text { fail Failure.failed(status, file) }
+  has_edits = saved != text and not is_blank(saved)
+  if status != :exited(0) and has_edits { fail Failure.failed(status, file) }
   if is_utf16(saved) { fail Failure.saved_utf16(file) }
 
   // A file that's left behind isn't worth losing the edits for.

@@ -83,6 +83,11 @@ fn read_text(path: Path) -> Text {
 // A draft has whatever the editor saved, so it may not be UTF-8.
 fn read_draft(path: Path) -> Worksheet {
   text = io.read(path) catch e { fail unusable(e) }
+  if editor.is_blank(text) {
+    message = "{path.display()} is blank, so it has no edits to resume"
+    fail Failure { exit: :cannot_start, message }
+  }
+
   if editor.is_utf16(text) {
     message = "{path.display()} is in UTF-16, so convert it to UTF-8 first"
     fail Failure { exit: :cannot_start, message }

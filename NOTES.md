@@ -47,5 +47,6 @@
 - A blank file is never a draft, and `--resume` refuses one.
 - A draft is a whole table. If TABLE has changed since it was made, resuming it undoes that change.
 - TABLE is read once, before the editor opens.
-- Standard output has only commands, even when it's redirected, since the editor draws on the
-  terminal. With no terminal at all, what the editor prints goes to standard output too.
+- Standard output has only commands. The editor reads its keys from the terminal and draws there,
+  whatever is redirected, so TABLE can be `/dev/stdin`. With no terminal at all, it reads standard
+  input and prints on standard error. In a background job it reads standard input too.

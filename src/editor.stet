@@ -51,14 +51,21 @@ fn chosen_in(variable: Literal) -> Text? {
   if command.is_blank() { none } else { "{command}" }
 }
 
-// The editor draws on the terminal even if the commands are going to a file or a pipe.
+// The editor uses the terminal even if TABLE came from standard input, or the commands are going to
+// a file or a pipe. With no terminal, what it prints still has to stay out of the commands.
 fn run_on_terminal(command: Str, file: Path) -> exec.ExitStatus {
-  terminal.take_over_output(() => run(command, file)) catch terminal.NoTerminal(_) {
-    run(command, file)
+  if not Terminal.is_terminal(:input) {
+    // This fails if there's no terminal to read, as in a background job. The editor may need none.
+    _ = terminal.take_over_input() catch _ {}
+  }
+
+  line = shell_line(command)
+  terminal.take_over_output(() => run(line, file)) catch terminal.NoTerminal(_) {
+    run("exec >&2; {line}", file)
   }
 }
 
-fn run(command: Str, file: Path) -> exec.ExitStatus {
+fn run(line: Str, file: Path) -> exec.ExitStatus {
   options = exec.Start {
     input: :inherit,
     output: :inherit,
@@ -68,7 +75,7 @@ fn run(command: Str, file: Path) -> exec.ExitStatus {
   }
 
   // Ctrl-C and Ctrl-\ are keys of the editor's, and mustn't end this program or the shell under it.
-  shell = exec.any_program("sh", ["-c", "trap : INT QUIT; {shell_line(command)}"])
+  shell = exec.any_program("sh", ["-c", "trap : INT QUIT; {line}"])
   sockets.ignore_signals(
     [:int, :quit],
     () => (exec.run(shell, options) catch e { e.result }).status,

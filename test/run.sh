@@ -33,3 +33,11 @@ EDITOR='sh editor' "$PROGRAM" node.xc > commands 2> messages || code=$?
 test "$code" = 1
 test ! -s commands
 grep -qxF 'half a plan for Z\x{fc}rich' messages
+
+# The option for resuming a draft can be pasted into a shell, whatever its folder is called.
+export TMPDIR="$PWD/Jo's \$temp files"
+mkdir "$TMPDIR"
+echo 'echo "1/3 2/3" >> "$1"; exit 1' > editor
+option=$(EDITOR='sh editor' "$PROGRAM" node.xc 2>&1 | sed -n 's/.*your edits, add //p')
+EDITOR=true sh -c "\"\$PROGRAM\" node.xc $option" > commands
+echo 'connect 1/3 2/3' | diff - commands

@@ -6,6 +6,7 @@ must be proved
 import cli
 import exec
 import io
+import shlex
 import system
 import ./commands
 import ./connections { Table }
@@ -229,7 +230,7 @@ fn main() -> u8 {
         "go back to the table before that save"
       }
 
-      io.print_error("xconnect: to {purpose}, add --resume {draft.display()}")
+      io.print_error("xconnect: to {purpose}, add --resume {shlex.quote(draft.display())}")
     }
 
     return failure.exit.code

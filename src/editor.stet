@@ -15,6 +15,8 @@ pub type Failure =
 
 // Others may share the folder, so the file is private and its name can't be guessed.
 pub fn save_temporary(text: [u8]) -> Path {
+  claim if succeeds { io.save_private(result, text) returned _ }
+
   file: Path = "{io.temp_folder()}/xconnect-{codec.hex(Random.bytes(8))}.xc"
   io.save_private(file, text)
   file
@@ -22,6 +24,13 @@ pub fn save_temporary(text: [u8]) -> Path {
 
 // Returns exactly the bytes that the editor saved.
 pub fn open(text: [u8]) -> List<u8> {
+  // The editor is given a file that holds `text`, and that file is read once the editor has ended.
+  claim before run_on_terminal(_, edited) {
+    last save_temporary(text: text) returned path and path == edited
+  }
+
+  claim before io.read(path, _) { last run_on_terminal(file: path) returned _ }
+
   claim if succeeds { last run_on_terminal returned :exited(0) }
   claim if succeeds { last io.read returned contents and result == contents }
 

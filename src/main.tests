@@ -152,6 +152,11 @@ test "a draft whose lines end with CR alone is marked too" with scenarios {
   })
 }
 
+test "lines that end with U+2028 aren't taken for an empty table" with scenarios {
+  saved = Worksheet(node).marked_text().replace("\n", "\u{2028}")
+  with_saves([saved], () => { expect run_command("node.xc").stdout == "" })
+}
+
 const latin_1 = concat(["1/4 2/4 # Z", [0xfc], "rich"])
 const not_utf8 = "  #>> ERROR: this line isn't UTF-8: save the file as UTF-8\n"
 

@@ -157,6 +157,43 @@ test "lines that end with U+2028 aren't taken for an empty table" with scenarios
   with_saves([saved], () => { expect run_command("node.xc").stdout == "" })
 }
 
+// Each way to end a line that Unicode lists for text files.
+table Ending | text: Str {
+  lf         | "\n"
+  cr_lf      | "\r\n"
+  cr         | "\r"
+  next_line  | "\u{85}"
+  line       | "\u{2028}"
+  paragraph  | "\u{2029}"
+}
+
+type Source = save | draft | current
+
+test "the same table gets no commands, however its lines end and wherever it comes from" (
+  endings: List<Ending>,
+  source: Source,
+) with scenarios {
+  var text = List<u8>()
+  for at, line in Worksheet(node).marked_text().lines() {
+    text.extend(concat([line, (endings.get(at) else Ending.lf).text]))
+  }
+
+  with_saves([], () => {
+    match source {
+      :save => write_file("save-1", text)
+      :draft => write_file("draft.xc", text)
+      :current => {
+        write_file("node.xc", text)
+        write_file("save-1", node)
+      }
+    }
+
+    outcome = run_command(if source == :draft { "node.xc --resume draft.xc" } else { "node.xc" })
+    expect outcome.stdout == ""
+    if endings.all(ending => ending is :lf | :cr_lf) { expect outcome.exit_code == 0 }
+  })
+}
+
 const latin_1 = concat(["1/4 2/4 # Z", [0xfc], "rich"])
 const not_utf8 = "  #>> ERROR: this line isn't UTF-8: save the file as UTF-8\n"
 

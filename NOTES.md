@@ -38,12 +38,14 @@
   as Latin-1, is an error, even in a comment. It's reopened with its bytes as they were.
 - A save in UTF-16, or with a line that starts with NUL, isn't reopened, since marks would garble
   it. There are no commands, and it's kept as a draft, which `--resume` refuses until it's UTF-8.
+- Unicode's own line breaks (U+0085, U+2028 and U+2029) are refused, even in a comment. A save that
+  has one is kept as a draft and isn't reopened. TABLE or a draft is refused until they're changed.
 - A carriage return in the middle of a line is an error, even in a comment. So is one at its start.
   The tool's own text stops at one, so what's typed behind it is kept, and its line is marked.
 - A draft is a private file in TMPDIR, or /tmp, and the tool never removes it. If it can't be
   written, the edits are printed on standard error.
-- If the editor changes a reopened table and then fails, or saves UTF-16, there are two drafts: the
-  file as the editor left it, and then the table as it was reopened.
+- If the editor changes a reopened table and then fails, or its save is refused, there are two
+  drafts: the file as the editor left it, and then the table as it was reopened.
 - A blank file is never a draft, and `--resume` refuses one.
 - A draft is a whole table. If TABLE has changed since it was made, resuming it undoes that change.
 - TABLE is read once, before the editor opens.

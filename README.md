@@ -37,7 +37,7 @@ errors. If the table had been reopened, your edits are kept in a draft, which `-
 | Exit code | Meaning |
 |-|-|
 | 0 | The table was accepted, and its commands, if any, were printed. |
-| 1 | You canceled or gave up, or the editor failed or saved UTF-16. There are no commands. |
+| 1 | You canceled or gave up, or the editor failed or saved UTF-16 or Unicode line breaks. There are no commands. |
 | 2 | It couldn't start: a wrong option, no editor, or a file that's unreadable, inconsistent or in the way. |
 | 3 | The new table couldn't be saved, or the commands couldn't all be printed. Don't paste any. |
 

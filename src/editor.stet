@@ -7,11 +7,13 @@ import exec
 import io
 import sockets
 import terminal
+import ./lines
 
 pub type Failure =
   | not_set
   | failed(exec.ExitStatus, draft: Path?)  // `draft` has what it saved before it failed.
   | saved_utf16(draft: Path)
+  | saved_unicode_break(line_number: Int, draft: Path)
 
 // Others may share the folder, so the file is private and its name can't be guessed.
 pub fn save_temporary(text: [u8]) -> Path {
@@ -41,6 +43,9 @@ pub fn open(text: [u8]) -> List<u8> {
   has_edits = saved != text and not is_blank(saved)
   if status != :exited(0) and has_edits { fail Failure.failed(status, file) }
   if is_utf16(saved) { fail Failure.saved_utf16(file) }
+  if has_edits and lines.line_with_unicode_break(saved) is some(line_number) {
+    fail Failure.saved_unicode_break(line_number, file)
+  }
 
   // A file that's left behind isn't worth losing the edits for.
   io.remove(file) catch _ {}

@@ -1,4 +1,14 @@
-// Builds a text a line at a time, so that `lines` reads the same lines back.
+// Builds a text a line at a time, so that `lines` reads the same lines back, and finds the line
+// breaks that `lines` would miss.
+
+const unicode_breaks: List<Text> = ["\u{85}", "\u{2028}", "\u{2029}"]
+
+// The number of the first line that has one of Unicode's own line breaks. An editor may show a new
+// line there, but a comment or a mark would run on past it, and hide the connections that follow.
+pub fn line_with_unicode_break(text: [u8]) -> Int? {
+  first = try unicode_breaks.filter_map(ending => text.find_bytes(ending)).min()
+  text[..first].count(byte => byte == '\n') + 1
+}
 
 // Whether `line` can be written before an LF and read back as it is.
 pub spec fn is_one_line(line: [u8]) -> Bool { not line.has('\n') and line.last() != '\r' }

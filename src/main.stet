@@ -12,6 +12,7 @@ import ./commands
 import ./connections { Table }
 import ./editing
 import ./editor
+import ./lines
 import ./table_text
 import ./worksheet { Worksheet }
 
@@ -81,6 +82,17 @@ fn read_text(path: Path) -> Text {
   io.read_text(path) catch e { fail unusable(e) }
 }
 
+fn describe_unicode_break(line_number: Int) -> Text {
+  "a Unicode line break, such as U+2028, on line {line_number}"
+}
+
+fn check_line_breaks(text: [u8], name: Str) {
+  if lines.line_with_unicode_break(text) is some(line_number) {
+    message = "{name} has {describe_unicode_break(line_number)}, so change it to LF first"
+    fail Failure { exit: :cannot_start, message }
+  }
+}
+
 // A draft has whatever the editor saved, so it may not be UTF-8.
 fn read_draft(path: Path) -> Worksheet {
   text = io.read(path) catch e { fail unusable(e) }
@@ -94,11 +106,13 @@ fn read_draft(path: Path) -> Worksheet {
     fail Failure { exit: :cannot_start, message }
   }
 
+  check_line_breaks(text, path.display())
   Worksheet(text)
 }
 
 // The technician can't mend this table in the editor, since the commands have to start from it.
 fn parse_current(text: Str, name: Str) -> Table {
+  check_line_breaks(text, name)
   table_text.parse(text.trim_prefix(worksheet.byte_order_mark)) catch rejected {
     var message = "{name} can't be a node's current table, so correct that file first"
     for error in rejected.errors {
@@ -130,6 +144,10 @@ fn edit_table(edit sheet: Worksheet) -> Table {
       editor.Failure(:failed(status, draft)) => not_accepted("the editor {describe(status)}", draft)
       editor.Failure(:saved_utf16(draft)) =>
         not_accepted("the editor saved UTF-16, so convert the draft to UTF-8", draft)
+      editor.Failure(:saved_unicode_break(line_number, draft)) => not_accepted(
+        "the editor saved {describe_unicode_break(line_number)}, so change it to LF in the draft",
+        draft,
+      )
       editor.Failure(:not_set) => Failure {
         exit: :cannot_start,
         message: "set VISUAL or EDITOR to your editor, as in EDITOR=vi",

@@ -93,7 +93,7 @@ test "closing the editor with no change prints no commands" with scenarios {
 }
 
 test "deleting everything cancels" with scenarios {
-  with_saves([each("", " \n")], () => {
+  with_saves([each("", " \n", "\u{feff}", "\u{2028}")], () => {
     expect run_command("node.xc")
       == CommandResult { exit_code: 1, stderr: "xconnect: no commands: the edit was canceled\n" }
   })
@@ -154,7 +154,29 @@ test "a draft whose lines end with CR alone is marked too" with scenarios {
 
 test "lines that end with U+2028 aren't taken for an empty table" with scenarios {
   saved = Worksheet(node).marked_text().replace("\n", "\u{2028}")
-  with_saves([saved], () => { expect run_command("node.xc").stdout == "" })
+  with_saves([saved], () => {
+    (result, draft) = run_leaving_draft("node.xc")
+    expect result == CommandResult {
+      exit_code: 1,
+      stderr: "xconnect: no commands: the editor saved a Unicode line break, such as U+2028, "
+        + "on line 1, so change it to LF in the draft\n",
+    }
+
+    expect read_file_bytes(draft) == saved and shown(2) is none
+    write_file(draft, saved.replace("\u{2028}", "\n"))
+    expect run_command("node.xc --resume {draft}")
+      == CommandResult { stderr: "xconnect: no connections changed\n" }
+  })
+}
+
+test "a current table with a Unicode line break is refused, and its line is named" with scenarios {
+  with_saves([], "1/1 2/1\n# bank\u{2029}1/2 2/2\n\u{85}", () => {
+    expect run_command("node.xc") == CommandResult {
+      exit_code: 2,
+      stderr: "xconnect: node.xc has a Unicode line break, such as U+2028, on line 2, "
+        + "so change it to LF first\n",
+    }
+  })
 }
 
 // Each way to end a line that Unicode lists for text files.

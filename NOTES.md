@@ -10,6 +10,20 @@
   The tool doesn't know which cards are fitted, or how many timeslots each has.
 - **Are there one-way connections?** All are taken to be two-way, so `1/3 2/7` and `2/7 1/3` are the
   same connection. A slot can't be joined to itself, so a loopback can't be written.
+- **Should text typed behind a `#>>` mark be an error?** It's dropped, as the header says. So a line
+  that's joined by accident to a marked line, or to the header, gets a disconnect with no warning.
+  The tool could reopen any table whose marks were changed, but a half-deleted mark would count too.
+- **Should the table have to end with a line of the tool's?** A save or a draft that's cut short is
+  taken as whole, so all that's missing is disconnected. That includes leaving only the header when
+  you meant to cancel. A last line would catch both, but a script's table would have to have it.
+- **Should the tool stop if TABLE has changed meanwhile?** It doesn't look. If a colleague updates
+  TABLE while the editor is open, the commands may take their slots, and `--save` leaves out their
+  change. Resuming an older draft undoes such a change. The tool could refuse in both cases.
+- **Should an empty TABLE be refused?** It's taken for a node with no connections, but an export
+  that failed looks the same, and then the commands may take slots in use. It could need a comment.
+- **Should the tool ask before it acts on an editor that didn't wait?** One that returns at once,
+  such as `code` without `--wait`, counts as closed with no change. So a valid draft gets its
+  commands unseen. And a script that changes a faulty table on every save is reopened until Ctrl-C.
 
 ## Rules that always hold
 1. In a table that's accepted, no slot is in more than one connection.

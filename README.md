@@ -33,6 +33,7 @@ the commands, run `mv new.xc node.xc`.
 
 To stop without commands, delete everything and save, or quit without changing a table that has
 errors. If the table had been reopened, your edits are kept in a draft, which `--resume` opens again.
+If the editor dies while it saves, you also get its file. That may be cut short, so look it over.
 
 | Exit code | Meaning |
 |-|-|
@@ -45,7 +46,8 @@ errors. If the table had been reopened, your edits are kept in a draft, which `-
 A line is *at fault* if it isn't UTF-8, has a stray carriage return, is neither blank nor a comment
 nor a connection, or shares a slot with another line. src/table_format.stet says so exactly.
 
-These are proved, for every text:
+These are proved, for every text that isn't first refused as blank, as UTF-16 or for its Unicode
+line breaks:
 - A table is accepted if, and only if, no line is at fault. It then has just the connections on its
   lines, and no slot is in more than one of them.
 - The editor is reopened only if what it saved has errors. Each line that's at fault then has a mark
@@ -60,6 +62,8 @@ These are proved, for every text:
 - Apart from `--help`, all that the tool prints on standard output is the commands from TABLE's
   table to the one that the editor last saved. It prints them only if the editor exited with 0 and
   any `--save` has worked, and `--save` writes just your lines.
+- The editor first shows TABLE, or the draft that `--resume` names. A blank save or draft is never
+  taken for a table.
 - The printed text reads back as those commands, one on each line.
 - Applying the commands to the old table gives exactly the new one.
 - Each connect finds both of its slots free, and each disconnect finds its connection there.
@@ -69,12 +73,15 @@ These are proved, for every text:
 
 The proofs are about runs that don't crash or run out of memory. They stop at the editor's file and
 at standard output, and the node in them is a model. Nothing checks that TABLE matches the real
-node, or that its craft terminal takes these words.
+node, that the editor's file is whole, or that the craft terminal takes these words. A connection
+that ends up behind `#` or `#>>` counts as deleted.
 
 These are only tested:
-- Choosing and running the editor, and that its file is private.
+- Choosing and running the editor, that its file is private, and that it uses the terminal and
+  prints nothing among the commands.
 - That an accepted table goes on to get its commands, and the exit codes.
-- Canceling, giving up, drafts, `--resume` and saves in UTF-16.
+- Giving up, and that your edits are kept in a draft.
+- Telling which files are blank, in UTF-16 or have Unicode line breaks.
 - The words of each error, and which other line it names.
 - That TABLE's own text, closed with no change, has the same connections as TABLE.
 - That the disconnects come first, the order among them and among the connects, and which slot a

@@ -40,6 +40,7 @@ pub fn open(text: [u8]) -> List<u8> {
   file = save_temporary(text)
   status = run_on_terminal(command, file)
   saved = io.read(file)
+
   has_edits = saved != text and not is_blank(saved)
   if status != :exited(0) and has_edits { fail Failure.failed(status, file) }
   if is_utf16(saved) { fail Failure.saved_utf16(file) }

@@ -3,10 +3,11 @@
 Opens a node's cross-connect table in your editor, and reopens it with the errors marked until no
 slot is double-assigned. Then it prints the commands to paste into the node's craft terminal.
 
-    xconnect TABLE [--save NEW] [--resume DRAFT]
+    xconnect TABLE [--save NEW] [--resume DRAFT] [--editor COMMAND]
 
 Build it with `stet build -o tmp/xconnect`, and put that file on your PATH. The editor is the one
-that VISUAL or EDITOR names.
+that `--editor` names, or else VISUAL or EDITOR. It has to wait until you close the file, as in
+`--editor 'code --wait'`.
 
 ## Using it
 TABLE is a text file with the node's current connections, one on each line. A slot is

@@ -4,6 +4,6 @@ stet 55 sha384:26ddffcae810c9e652173bd82c143449b901fbec22662ef3d37be99e9c436ea6b
 limits src/main.stet
   may read args
   may edit $TMPDIR, /tmp, $--save
-  // The editor is whichever command VISUAL or EDITOR names, and the shell starts it.
+  // The editor is whichever command --editor, VISUAL or EDITOR names, and the shell starts it.
   may run sh -c *
   only src/editor may use programs, exec.any_program

@@ -7,7 +7,7 @@ import ./worksheet { Worksheet }
 pub type Stopped = canceled | gave_up
 
 // However this ends, `sheet` is left with the last text that the editor returned and wasn't blank.
-pub fn edit_until_consistent(edit sheet: Worksheet) -> Table {
+pub fn edit_until_consistent(edit sheet: Worksheet, command: editor.Command?) -> Table {
   claim if succeeds { sheet.accepted == result }
   claim if succeeds {
     last editor.open returned saved and not editor.is_blank(saved) and sheet == Worksheet(saved)
@@ -18,7 +18,7 @@ pub fn edit_until_consistent(edit sheet: Worksheet) -> Table {
       not editor.is_blank(saved) and sheet == Worksheet(saved) and sheet.accepted is none
     }
 
-    edited = editor.open(sheet.marked_text())
+    edited = editor.open(sheet.marked_text(), command)
     if editor.is_blank(edited) { fail Stopped.canceled }
 
     revised = Worksheet(edited)

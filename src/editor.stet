@@ -9,6 +9,9 @@ import sockets
 import terminal
 import ./lines
 
+// A line for the shell, which is given the file's name after it.
+pub type Command = Text where not it.is_blank(), "can't be blank"
+
 pub type Failure =
   | not_set
   | failed(exec.ExitStatus, draft: Path?)  // `draft` has what it saved before it failed.
@@ -24,8 +27,9 @@ pub fn save_temporary(text: [u8]) -> Path {
   file
 }
 
-// Returns exactly the bytes that the editor saved.
-pub fn open(text: [u8]) -> List<u8> {
+// Returns exactly the bytes that the editor saved. With no `chosen` command, VISUAL or EDITOR names
+// it.
+pub fn open(text: [u8], chosen: Command?) -> List<u8> {
   // The editor is given a file that holds `text`, and that file is read once the editor has ended.
   claim before run_on_terminal(_, edited) {
     last save_temporary(text: text) returned path and path == edited
@@ -36,7 +40,7 @@ pub fn open(text: [u8]) -> List<u8> {
   claim if succeeds { last run_on_terminal returned :exited(0) }
   claim if succeeds { last io.read returned contents and result == contents }
 
-  command = chosen_in("VISUAL") else chosen_in("EDITOR") else fail Failure.not_set
+  command = chosen else chosen_in("VISUAL") else chosen_in("EDITOR") else fail Failure.not_set
   file = save_temporary(text)
   status = run_on_terminal(command, file)
   saved = io.read(file)
@@ -61,9 +65,9 @@ pub fn is_blank(text: [u8]) -> Bool { text.utf8() is some(chars) and chars.is_bl
 // No table has a line that starts with a NUL, and in UTF-16 nearly every line does.
 pub fn is_utf16(text: [u8]) -> Bool { text.contains("\n\0") }
 
-fn chosen_in(variable: Literal) -> Text? {
+fn chosen_in(variable: Literal) -> Command? {
   command = try Env.get(variable)
-  if command.is_blank() { none } else { "{command}" }
+  Command.of("{command}")
 }
 
 // The editor uses the terminal even if TABLE came from standard input, or the commands are going to

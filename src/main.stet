@@ -1,4 +1,4 @@
-// xconnect TABLE [--save NEW] [--resume DRAFT]
+// xconnect TABLE [--save NEW] [--resume DRAFT] [--editor COMMAND]
 //
 // Standard output gets nothing but commands, so that all of it can be pasted.
 must be proved
@@ -18,13 +18,14 @@ import ./worksheet { Worksheet }
 
 // Opens a node's cross-connect table in your editor, and prints the commands for your changes.
 data Options {
-  current: cli.File,  // the node's current table, which is never changed
-  save: cli.File?,    // also write the accepted table to this new file
-  resume: cli.File?,  // start the editor with this draft in place of TABLE
+  current: cli.File,        // the node's current table, which is never changed
+  save: cli.File?,          // also write the accepted table to this new file
+  resume: cli.File?,        // start the editor with this draft in place of TABLE
+  editor: editor.Command?,  // use this editor in place of VISUAL and EDITOR
 }
 
 Options is cli.Cli {
-  current as "TABLE", save as "--save NEW", resume as "--resume DRAFT"
+  current as "TABLE", save as "--save NEW", resume as "--resume DRAFT", editor as "--editor COMMAND"
 }
 
 table Exit     | code: u8 {
@@ -136,8 +137,8 @@ fn describe(status: exec.ExitStatus) -> Text {
   }
 }
 
-fn edit_table(edit sheet: Worksheet) -> Table {
-  editing.edit_until_consistent(edit sheet) catch e {
+fn edit_table(edit sheet: Worksheet, command: editor.Command?) -> Table {
+  editing.edit_until_consistent(edit sheet, command) catch e {
     fail match e {
       editing.Stopped(:canceled) => not_accepted("the edit was canceled")
       editing.Stopped(:gave_up) => not_accepted("the table was closed with its errors unchanged")
@@ -228,7 +229,7 @@ fn run(options: Options) {
 
   var sheet = copy opened
   {
-    wanted = edit_table(edit sheet)
+    wanted = edit_table(edit sheet, options.editor)
     if options.save is some(file) { save_table(file.path(), sheet) }
     print_commands(current, wanted)
   } catch failure {

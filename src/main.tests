@@ -317,6 +317,18 @@ test "with no editor set, it says how to set one" with scenarios {
   })
 }
 
+test "--editor needs no VISUAL or EDITOR, and can't be blank" with scenarios {
+  files = [("node.xc", node.bytes)]
+  scenarios.run(main, autostart: false, files: files, other_programs: fake_editor, () => {
+    refused = run_command("node.xc --editor {each("''", "' '")}")
+    expect refused.exit_code == 2 and refused.stderr.contains("--editor: can't be blank")
+    expect shown(1) is none
+
+    write_file("save-1", node + "1/4 2/4\n")
+    expect run_command("node.xc --editor fake") == CommandResult { stdout: "connect 1/4 2/4\n" }
+  })
+}
+
 test "a draft can be resumed, and its commands start from the current table" with scenarios {
   with_saves(["1/1 2/1\n1/2 2/1\n"], () => {
     (_, draft) = run_leaving_draft("node.xc")

@@ -11,13 +11,13 @@ Path("node.xc").write_text("1/1 2/1\n")
 
 
 # Types `keys` once the editor says "ready". Returns the exit code, the screen and the files left.
-def run(script, keys=b"", visual="sh editor", editor="false"):
+def run(script, keys=b"", visual="sh editor", editor="false", options=()):
     Path("editor").write_text(script)
     temp = Path(tempfile.mkdtemp(prefix="it's $a ", dir=os.getcwd()))
     child, terminal = pty.fork()
     if child == 0:
         settings = dict(os.environ, VISUAL=visual, EDITOR=editor, TMPDIR=str(temp))
-        os.execve(os.environ["PROGRAM"], ["xconnect", "node.xc"], settings)
+        os.execve(os.environ["PROGRAM"], ["xconnect", "node.xc", *options], settings)
 
     screen = b""
     try:
@@ -40,6 +40,10 @@ def check(outcome, expected):
 # VISUAL comes first unless it's blank, and the shell reads it.
 for visual, editor in [("sh editor", "false"), (" ", "sh editor"), ("A=1 'sh' editor", "")]:
     check(run(ADD, visual=visual, editor=editor), (0, CONNECT, []))
+
+# --editor comes before both, and the shell reads it too.
+for command in ["sh editor", "A=1 'sh' -e editor"]:
+    check(run(ADD, visual="false", options=["--editor", command]), (0, CONNECT, []))
 
 # Only the technician can read the file.
 check(run('ls -l "$1" | cut -c 1-10\n' + ADD), (0, "-rw-------\r\n" + CONNECT, []))

@@ -120,6 +120,54 @@ test "closing the editor with the errors unchanged gives up" with scenarios {
   })
 }
 
+const hidden = "  #>> ERROR: there's a connection behind #>>: move it to its own line, or delete it"
+
+test "a line that's joined onto the header is marked, and stays until it's moved" with scenarios {
+  current = "1/1 2/1  # bank\n1/2 2/2\n1/3 2/3\n"
+  joined = Worksheet(current).marked_text().replace("\n1/1 ", " 1/1 ")
+  with_saves([joined, current.replace("2/3", "2/4")], current, () => {
+    expect run_command("node.xc")
+      == CommandResult { stdout: "disconnect 1/3 2/3\nconnect 1/3 2/4\n" }
+    expect shown(2) == "#>> is the tool's, and isn't. 1/1 2/1  # bank{hidden}\n1/2 2/2\n1/3 2/3\n"
+  })
+}
+
+test "a line that's joined onto an error mark gets no commands, and is kept" with scenarios {
+  joined = "1/2 2/2  #>> ERROR: slot 2/2 is also used on line 51/3 2/3"
+  with_saves(["1/1 2/1  # bank\n{joined}\n"], () => {
+    (result, draft) = run_leaving_draft("node.xc")
+    expect result == CommandResult {
+      exit_code: 1,
+      stderr: "xconnect: no commands: the table was closed with its errors unchanged\n",
+    }
+
+    expect shown(2) == "1/1 2/1  # bank\n{joined}{hidden}\n"
+    expect read_file(draft) == read_file("shown-2")
+  })
+}
+
+test "the example in a mark isn't a hidden connection, and nor is one behind a plain #"
+    with scenarios {
+  marked = "1/4 2/4  #>> ERROR: expected two slots, as in 1/3 2/7\n"
+  with_saves([node.replace("1/2", "# 1/2") + marked], () => {
+    expect run_command("node.xc")
+      == CommandResult { stdout: "disconnect 1/2 2/2\nconnect 1/4 2/4\n" }
+  })
+}
+
+test "a current table with a connection behind #>> is refused" with scenarios {
+  with_saves([], "1/1 2/1\n#>> a header 1/2 2/2\n", () => {
+    expect run_command("node.xc") == CommandResult {
+      exit_code: 2,
+      stderr: """
+        xconnect: node.xc can't be a node's current table, so correct that file first
+        node.xc:2: there's a connection behind #>>: move it to its own line, or delete it
+
+        """,
+    }
+  })
+}
+
 const stray_return = "  #>> ERROR: there's a carriage return in the middle of this line\n"
 
 // What an editor saves if it's told to end lines with CR alone, and nothing else is changed.

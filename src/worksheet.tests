@@ -115,3 +115,62 @@ test "that's so with odd line endings and byte-order marks too" {
   sheet = Worksheet(each("1/1 2/1\r\r\n", "oops\r\r\n", "1/1 2/1\r", "#>>\n\u{feff}1/1 2/1\n"))
   expect Worksheet(sheet.marked_text()).typed == sheet.typed
 }
+
+// Between them, these get each kind of mark.
+table Faulty   | line: [u8] {
+  one_slot     | "7/1"
+  not_a_slot   | "7/2 7/3x"
+  to_itself    | "7/4 7/4"
+  clashing     | "7/5 7/6  # twice"
+  stray_return | "7/7\r7/8"
+  latin_1      | concat(["# Z", [0xfc]])
+  hiding       | "#>> a 7/9 8/9"
+}
+
+table Spacing | text: Str {
+  space       | " "
+  tab         | "\t"
+  several     | " \t  "
+  form_feed   | "\u{c}"
+  order_mark  | " \u{feff}"
+}
+
+// The second is the example that one mark has, and the third goes on from that example.
+table Ends  | first: Str | second: Str {
+  short     | "1/1"      | "2/1"
+  example   | "1/3"      | "2/7"
+  following | "2/7"      | "1/3"
+  long      | "010/200"  | "33/04"
+}
+
+test "a connection that's joined onto any of the tool's text is marked, and kept until it's moved" (
+  faulty: List<Faulty>,
+  position: u8,
+  glue: Spacing?,
+  ends: Ends,
+  spacing: Spacing,
+  has_comment: Bool,
+) {
+  line = "{ends.first}{spacing.text}{ends.second}{if has_comment { "  # bank" } else { "" }}"
+  shown = Worksheet(faulty.map(fault => copy fault.line).join("\n")).marked_text()
+  var lines = shown.lines().map(text => copy text)
+  var marked = List<Int>()
+  for at, text in lines {
+    if text.contains("#>>") { marked.push(at) }
+  }
+
+  lines[marked[Int(position) % marked.size]].extend("{glue?.text else ""}{line}")
+
+  sheet = Worksheet(lines.join("\n"))
+  reopened = sheet.marked_text()
+  kept = line.replace("\u{feff}", "")
+  expect sheet.accepted is none
+  expect reopened.contains("{kept}  #>> ERROR: ")
+  expect Worksheet(reopened).typed == sheet.typed
+
+  // Once it has its own line, just the lines that were at fault before are.
+  (before, some(after)) = reopened.cut_bytes("{kept}  #>> ERROR: ") else panic("it's marked")
+  moved = Worksheet(concat([before, "\n{kept}  #>> ERROR: ", after]))
+  expect moved.typed.lines().has(kept.bytes)
+  expect moved.errors.size == Worksheet(shown).errors.size
+}

@@ -10,9 +10,6 @@
   The tool doesn't know which cards are fitted, or how many timeslots each has.
 - **Are there one-way connections?** All are taken to be two-way, so `1/3 2/7` and `2/7 1/3` are the
   same connection. A slot can't be joined to itself, so a loopback can't be written.
-- **Should text typed behind a `#>>` mark be an error?** It's dropped, as the header says. So a line
-  that's joined by accident to a marked line, or to the header, gets a disconnect with no warning.
-  The tool could reopen any table whose marks were changed, but a half-deleted mark would count too.
 - **Should the table have to end with a line of the tool's?** A save or a draft that's cut short is
   taken as whole, so all that's missing is disconnected. That includes leaving only the header when
   you meant to cancel. A last line would catch both, but a script's table would have to have it.
@@ -32,6 +29,7 @@
 4. A connection that I didn't change gets no command, so its traffic is never interrupted.
 5. I get no commands until my table is free of errors, and every line that's at fault is marked.
 6. Reopening the table never loses or changes what I typed.
+7. Joining a connection's line onto the tool's text never gets it disconnected.
 
 ## Other rules
 - All the disconnects come first, in the old table's order, and then the connects, in the new one's.
@@ -46,8 +44,12 @@
 - Deleting every connection but leaving the header or a comment disconnects everything. Only a blank
   file cancels.
 - An editor that exits with an error, as with vim's `:cq`, gives no commands, whatever it saved.
-- `#>>` and the rest of its line belong to the tool, and are dropped, even if the technician typed
-  them. Byte-order marks are dropped too, and lines end with LF.
+- A mark runs from `#>>` to the next `#>>` or the end of its line. It's dropped, even if the
+  technician typed it, unless it hides a connection. Byte-order marks are dropped too, and lines end
+  with LF.
+- A mark hides a connection if it has a slot, then spaces, tabs or form feeds, and another slot,
+  whatever touches them. That whole mark stays, and its line is an error. The example in
+  `expected two slots, as in 1/3 2/7` doesn't count, unless a digit follows it.
 - TABLE has to be UTF-8. A line that comes back from the editor or a draft in another encoding, such
   as Latin-1, is an error, even in a comment. It's reopened with its bytes as they were.
 - A save in UTF-16, or with a line that starts with NUL, isn't reopened, since marks would garble

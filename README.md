@@ -29,6 +29,9 @@ Change `1/3 2/3` to `1/3 2/2`, save and quit, and it prints:
     connect 1/2 2/3
     connect 1/3 2/2
 
+Text behind `#>>` is the tool's, and is dropped. But if a connection ends up there, as when you join
+two lines, it's an error until you move it or delete it. One behind a plain `#` counts as deleted.
+
 TABLE is never changed. `--save` writes the accepted table to a new file, so once the node has taken
 the commands, run `mv new.xc node.xc`.
 
@@ -44,8 +47,9 @@ If the editor dies while it saves, you also get its file. That may be cut short,
 | 3 | The new table couldn't be saved, or the commands couldn't all be printed. Don't paste any. |
 
 ## What's proved and what's tested
-A line is *at fault* if it isn't UTF-8, has a stray carriage return, is neither blank nor a comment
-nor a connection, or shares a slot with another line. src/table_format.stet says so exactly.
+A line is *at fault* if it isn't UTF-8, has a stray carriage return, has two slots behind `#>>`, is
+neither blank nor a comment nor a connection, or shares a slot with another line.
+src/table_format.stet says so exactly.
 
 These are proved, for every text that isn't first refused as blank, as UTF-16 or for its Unicode
 line breaks:
@@ -74,8 +78,7 @@ line breaks:
 
 The proofs are about runs that don't crash or run out of memory. They stop at the editor's file and
 at standard output, and the node in them is a model. Nothing checks that TABLE matches the real
-node, that the editor's file is whole, or that the craft terminal takes these words. A connection
-that ends up behind `#` or `#>>` counts as deleted.
+node, that the editor's file is whole, or that the craft terminal takes these words.
 
 These are only tested:
 - Choosing and running the editor, that its file is private, and that it uses the terminal and

@@ -155,6 +155,14 @@ test "the example in a mark isn't a hidden connection, and nor is one behind a p
   })
 }
 
+test "an editor that always joins the same two lines isn't reopened forever" with scenarios {
+  once = Worksheet("1/1 2/1\n").marked_text().replace("isn't.\n", "isn't. ")
+  twice = Worksheet(once).marked_text().replace("isn't.\n", "isn't. ")
+  with_saves([once, twice], () => {
+    expect run_command("node.xc").exit_code == 1 and shown(3) is none
+  })
+}
+
 test "a current table with a connection behind #>> is refused" with scenarios {
   with_saves([], "1/1 2/1\n#>> a header 1/2 2/2\n", () => {
     expect run_command("node.xc") == CommandResult {
@@ -550,7 +558,8 @@ table Trimming | text: Str {
   space        | " \t"
   wide_space   | "\u{a0}"
   comment      | "# Zürich \u{fffd}"
-  mark         | "#>> 9/9 9/8"
+  mark         | "#>> a"
+  hiding_mark  | "#>> 9/9 9/8"
   order_mark   | "\u{feff}"
   return_alone | "\r"
   line_end     | "\n"

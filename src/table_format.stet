@@ -1,9 +1,13 @@
 // What the lines of a table mean. Only claims use this, and table_text.stet is proved against it.
 import ./connections { Connection, Slot, share_a_slot }
+import ./marks { has_hidden_slots }
 
-// A line has to be UTF-8, and only spaces may follow a carriage return.
+// A line has to be UTF-8, only spaces may follow a carriage return, and `#>>` can't hide a
+// connection.
 pub spec fn is_readable(line: [u8]) -> Bool {
-  is_utf8(line) and every at in line.find_or_end('\r')..line.size { line[at].is_space() }
+  is_utf8(line)
+    and not has_hidden_slots(line)
+    and every at in line.find_or_end('\r')..line.size { line[at].is_space() }
 }
 
 pub spec fn before_comment(line: [u8]) -> [u8] { line.cut('#').0 }

@@ -4,6 +4,7 @@ part proofs/table_text
 
 import ./connections { Connection, Number, Slot, Table, is_consistent, share_a_slot, takes }
 import ./lines { has_no_break }
+import ./marks { marker }
 import ./table_format {
   connection_on, connections_on, has_no_fault, is_at_fault, is_malformed, slot_named,
 }
@@ -17,17 +18,20 @@ pub type Problem =
   | double_assigned(Slot, other_line: Int)
   | stray_carriage_return
   | not_utf8
+  | hidden_connection
 
 pub fn Problem.message(self) -> Text {
   claim has_no_break(result)
 
   match self {
-    :not_two_slots => "expected two slots, as in 1/3 2/7"
+    :not_two_slots => marks.expected_two_slots
     :not_a_slot(word) => "\"{word}\" isn't a slot: write CARD/TIMESLOT, as in 1/3"
     :joined_to_itself(slot) => "slot {slot} is joined to itself"
     :double_assigned(slot, other_line) => "slot {slot} is also used on line {other_line}"
     :stray_carriage_return => "there's a carriage return in the middle of this line"
     :not_utf8 => "this line isn't UTF-8: save the file as UTF-8"
+    :hidden_connection =>
+      "there's a connection behind {marker}: move it to its own line, or delete it"
   }
 }
 
@@ -94,6 +98,8 @@ fn parse_line(line: [u8]) -> Connection? {
   if line.trim_end().has('\r') { fail Problem.stray_carriage_return }
 
   text = line.utf8() else fail Problem.not_utf8
+  if marks.hides_connection(line) { fail Problem.hidden_connection }
+
   (content, _) = text.cut('#')
   if content.is_blank() { return none }
   [first, second] = content.words().list() else fail Problem.not_two_slots

@@ -40,6 +40,34 @@ test "a carriage return is an error if anything follows it on its line" {
     == ["line 1: there's a carriage return in the middle of this line"]
 }
 
+test "two slots anywhere behind #>> are an error, whatever touches them" {
+  start = each("#>>", "5/5 6/6  #>> ", "# a #>> # line 5", "#>> a #>> x", "#>> as in ")
+  expect outcome("{start}{each("1/3 2/7", "1/3\t \t2/7x", "10/30 20/70/3 # a")}")
+    == ["line 1: there's a connection behind #>>: move it to its own line, or delete it"]
+}
+
+test "other text behind #>> isn't an error" {
+  text = each(
+    "1/3",
+    "1/3 2",
+    "1/3 2/",
+    "/3 2/7",
+    "1/ 2/7",
+    "1/3 /7",
+    "1/32/7",
+    "1/3, 2/7",
+    "1/3 #>> 2/7",
+  )
+  expect outcome("5/5 6/6 # 7/7 8/8 #>> {text}") == ["5/5 6/6"]
+}
+
+test "a mark's example isn't an error, unless it's changed or makes a pair with what follows" {
+  marked = "5/5 6/6  #>> ERROR: expected two slots, as in 1/3 2/7"
+  expect outcome(marked + each("", " ", " # a", "  #>> ERROR: a")) == ["5/5 6/6"]
+  expect outcome(marked + each("0", " 2/8", " 1/3 2/7", "1/3 2/7"))
+    == ["line 1: there's a connection behind #>>: move it to its own line, or delete it"]
+}
+
 test "a line that isn't UTF-8 is an error, even if that's only in its comment" {
   line = concat([each("", "1/4 2/4", "1/4 2/4 # Z", "# Z"), [0xfc]])
   expect outcome(concat(["1/4 2/5 # Zürich \u{fffd}\n", line]))

@@ -6,11 +6,10 @@ part proofs/worksheet
 
 import ./connections { Table }
 import ./lines { add_line, has_no_break, is_one_line, is_whole }
+import ./marks { find_mark, mark_size, marker }
 import ./table_format { connections_on, has_no_fault, is_at_fault }
 import ./table_text { LineError, are_errors_of, has_error }
 
-// Begins all that the tool writes. It's a comment, so a worksheet can be read as a table.
-const marker = "#>>"
 const gap = "  "
 const error_mark = "{gap}{marker} ERROR: "
 
@@ -162,17 +161,20 @@ fn typed_on(line: [u8]) -> List<u8>? {
     if is_all_mark(line) { result is none } else { result == before_mark(line) }
   }
 
-  // Dropping a byte-order mark can bring the halves of a marker together.
+  // Byte-order marks go first, since one can stand between the halves of a marker or a connection.
   var kept = copy line
-  while kept.contains(marker) or kept.contains(byte_order_mark) {
+  while find_mark(kept) is not none or kept.contains(byte_order_mark) {
     decreases kept.size
     invariant not kept.has('\n')
     invariant if has_digit_after_return(line) { has_digit_after_return(kept) }
     invariant if is_ordinary_line(line) { kept == line or kept == before_mark(line) }
 
-    unmarked = cut_marks(kept)
-    proof digit_outlasts_order_marks(unmarked)
-    kept = unmarked.replace(byte_order_mark, "")
+    proof digit_outlasts_order_marks(kept)
+    kept = if kept.contains(byte_order_mark) {
+      kept.replace(byte_order_mark, "")
+    } else {
+      cut_marks(kept)
+    }
   }
 
   if line.contains(marker) and kept.trim().is_empty() { return none }
@@ -180,8 +182,8 @@ fn typed_on(line: [u8]) -> List<u8>? {
   kept
 }
 
-// A mark stops at a carriage return. If an editor ends its lines with CR alone, the whole file is
-// one line that starts with the header, and the table mustn't be dropped along with that.
+// A mark that hides a connection is left whole, since there's no telling where the tool's text ends
+// in `on line 51/3 2/3`. Its line is then an error.
 fn cut_marks(line: [u8]) -> List<u8> {
   claim if not line.has('\n') { not result.has('\n') }
   claim if is_ordinary_line(line) { result == before_mark(line) }
@@ -189,7 +191,7 @@ fn cut_marks(line: [u8]) -> List<u8> {
   claim if line.contains(marker) { result.size < line.size } else { result == line }
 
   var kept = List<u8>(), rest = line
-  while rest.find_bytes(marker) is some(start) {
+  while find_mark(rest) is some(start) {
     invariant (kept.is_empty() and rest == line)
       or (line.contains(marker) and kept.size + rest.size < line.size)
     invariant if is_ordinary_line(line) {
@@ -199,7 +201,7 @@ fn cut_marks(line: [u8]) -> List<u8> {
     (before, mark) = (rest[..start], rest[start..])
     typed = before.strip_suffix(gap) else before.strip_suffix("\r") else before
     kept.extend(typed)
-    rest = mark[mark.find_or_end('\r')..]
+    rest = mark[mark_size(mark)..]
   }
 
   kept.extend(rest)

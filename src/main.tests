@@ -99,8 +99,28 @@ test "deleting everything cancels" with scenarios {
   })
 }
 
-test "deleting just the connections clears the node" with scenarios {
-  with_saves(["#>> the header\n"], () => {
+test "leaving only the header cancels" with scenarios {
+  with_saves([Worksheet("").marked_text()], () => {
+    expect run_command("node.xc --save new.xc")
+      == CommandResult { exit_code: 1, stderr: "xconnect: no commands: the edit was canceled\n" }
+    expect read_file("new.xc") is none
+  })
+}
+
+test "a blank current table is refused, and not taken for an empty node" with scenarios {
+  with_saves(["1/1 2/1\n"], each("", "\n", "#>> the header\n"), () => {
+    expect run_command("node.xc") == CommandResult {
+      exit_code: 2,
+      stderr: "xconnect: node.xc is blank. If the node has no connections, "
+        + "say so in a comment, such as \"# no circuits\"\n",
+    }
+
+    expect shown(1) is none
+  })
+}
+
+test "leaving just a comment clears the node" with scenarios {
+  with_saves(["#>> the header\n# no circuits\n"], () => {
     expect run_command("node.xc")
       == CommandResult { stdout: "disconnect 1/1 2/1\ndisconnect 1/2 2/2\ndisconnect 1/3 2/3\n" }
   })
@@ -277,7 +297,7 @@ const not_utf8 = "  #>> ERROR: this line isn't UTF-8: save the file as UTF-8\n"
 
 test "a line in Latin-1 is marked and reopened as it was, until it's saved as UTF-8"
     with scenarios {
-  with_saves([latin_1, "1/4 2/4 # Zürich{not_utf8}"], "", () => {
+  with_saves([latin_1, "1/4 2/4 # Zürich{not_utf8}"], "# no circuits\n", () => {
     expect run_command("node.xc --save new.xc") == CommandResult { stdout: "connect 1/4 2/4\n" }
     expect read_file_bytes("shown-2") is some(text) and text.ends_with(latin_1 + not_utf8)
     expect read_file("new.xc") == "1/4 2/4 # Zürich\n"
@@ -397,7 +417,7 @@ test "a draft can be resumed, and its commands start from the current table" wit
 
 test "a blank draft is refused, and not taken for a table with no connections" with scenarios {
   with_saves([], () => {
-    write_file("draft.xc", each("", " \r\n", "\u{feff}"))
+    write_file("draft.xc", each("", " \r\n", "\u{feff}", "#>> the header\n"))
     expect run_command("node.xc --resume draft.xc") == CommandResult {
       exit_code: 2,
       stderr: "xconnect: draft.xc is blank, so it has no edits to resume\n",
@@ -408,7 +428,7 @@ test "a blank draft is refused, and not taken for a table with no connections" w
 }
 
 test "a blank file that a failed editor leaves isn't offered as a draft" with scenarios {
-  with_saves([""], () => {
+  with_saves([each("", "#>> the header\n")], () => {
     write_file("crash-1", "")
     expect run_command("node.xc") == CommandResult {
       exit_code: 1,

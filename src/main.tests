@@ -267,6 +267,20 @@ table Ending | text: Str {
 
 type Source = save | draft | current
 
+// Runs the tool with `text` coming from `source`. The other side of the change is `node`.
+fn run_with(text: [u8], source: Source) -> CommandResult {
+  match source {
+    :save => write_file("save-1", text)
+    :draft => write_file("draft.xc", text)
+    :current => {
+      write_file("node.xc", text)
+      write_file("save-1", node)
+    }
+  }
+
+  run_command(if source == :draft { "node.xc --resume draft.xc" } else { "node.xc" })
+}
+
 test "the same table gets no commands, however its lines end and wherever it comes from" (
   endings: List<Ending>,
   source: Source,
@@ -277,18 +291,39 @@ test "the same table gets no commands, however its lines end and wherever it com
   }
 
   with_saves([], () => {
-    match source {
-      :save => write_file("save-1", text)
-      :draft => write_file("draft.xc", text)
-      :current => {
-        write_file("node.xc", text)
-        write_file("save-1", node)
-      }
-    }
-
-    outcome = run_command(if source == :draft { "node.xc --resume draft.xc" } else { "node.xc" })
+    outcome = run_with(text, source)
     expect outcome.stdout == ""
     if endings.all(ending => ending is :lf | :cr_lf) { expect outcome.exit_code == 0 }
+  })
+}
+
+table Filler | bytes: [u8] {
+  header     | Worksheet("").marked_text()
+  mark       | "#>> a"
+  error_mark | "  #>> ERROR: expected two slots, as in 1/3 2/7\n"
+  space      | " \t"
+  wide_space | "\u{a0}"
+  order_mark | "\u{feff}"
+}
+
+test "a save, a draft or TABLE is blank unless it has something of mine, even just a comment" (
+  lines: List<(List<Filler>, Ending)>,
+  comment_at: u8?,
+  source: Source,
+) with scenarios {
+  var texts =
+    lines.map(((fillers, ending)) => concat(fillers.map(part => part.bytes)) + ending.text)
+  if comment_at is some(at) {
+    texts.insert(Int(at) % (texts.size + 1), copy "# no circuits\n".bytes)
+  }
+
+  with_saves([], () => {
+    outcome = run_with(texts.flatten(), source)
+    (exit_code, word) = if source == :save { (1, "canceled") } else { (2, "is blank") }
+    expect outcome.stderr.contains(word) == (comment_at is none)
+    if comment_at is none {
+      expect outcome.exit_code == exit_code and outcome.stdout == ""
+    }
   })
 }
 

@@ -11,13 +11,11 @@
 - **Are there one-way connections?** All are taken to be two-way, so `1/3 2/7` and `2/7 1/3` are the
   same connection. A slot can't be joined to itself, so a loopback can't be written.
 - **Should the table have to end with a line of the tool's?** A save or a draft that's cut short is
-  taken as whole, so all that's missing is disconnected. That includes leaving only the header when
-  you meant to cancel. A last line would catch both, but a script's table would have to have it.
+  taken as whole, so all that's missing is disconnected. A last line would catch that, but a
+  script's table would have to have it.
 - **Should the tool stop if TABLE has changed meanwhile?** It doesn't look. If a colleague updates
   TABLE while the editor is open, the commands may take their slots, and `--save` leaves out their
   change. Resuming an older draft undoes such a change. The tool could refuse in both cases.
-- **Should an empty TABLE be refused?** It's taken for a node with no connections, but an export
-  that failed looks the same, and then the commands may take slots in use. It could need a comment.
 - **Should the tool ask before it acts on an editor that didn't wait?** One that returns at once,
   such as `code` without `--wait`, counts as closed with no change. So a valid draft gets its
   commands unseen. And a script that changes a faulty table on every save is reopened until Ctrl-C.
@@ -30,6 +28,7 @@
 5. I get no commands until my table is free of errors, and every line that's at fault is marked.
 6. Reopening the table never loses or changes what I typed.
 7. Joining a connection's line onto the tool's text never gets it disconnected.
+8. I get no commands from a blank save, draft or TABLE.
 
 ## Other rules
 - All the disconnects come first, in the old table's order, and then the connects, in the new one's.
@@ -39,10 +38,10 @@
 - A connection that's listed twice is an error, like any other double assignment.
 - A line that doesn't hold a valid connection is marked for that, and clashes with no other line
   until it's mended.
-- A TABLE that has errors is refused, with its errors listed, and the editor isn't opened. An empty
-  one is a node with no connections.
-- Deleting every connection but leaving the header or a comment disconnects everything. Only a blank
-  file cancels.
+- A TABLE that has errors is refused, with its errors listed, and the editor isn't opened.
+- A file is blank if only white space is left once the tool's text is dropped. A blank TABLE is
+  refused, even one that an earlier version's `--save` wrote.
+- Deleting every connection but leaving a comment disconnects everything.
 - An editor that exits with an error, as with vim's `:cq`, gives no commands, whatever it saved.
 - A mark runs from `#>>` to the next `#>>` or the end of its line. It's dropped, even if the
   technician typed it, unless it hides a connection. Byte-order marks are dropped too, and lines end

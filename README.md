@@ -11,7 +11,8 @@ that `--editor` names, or else VISUAL or EDITOR. It has to wait until you close 
 
 ## Using it
 TABLE is a text file with the node's current connections, one on each line. A slot is
-`CARD/TIMESLOT`, and `#` starts a comment.
+`CARD/TIMESLOT`, and `#` starts a comment. A table with no connections needs a comment, such as
+`# no circuits`, since a blank file is refused.
 
     $ printf '1/1 2/1  # bank\n1/2 2/2\n1/3 2/3\n' > node.xc
     $ xconnect node.xc --save new.xc
@@ -35,15 +36,16 @@ two lines, it's an error until you move it or delete it. One behind a plain `#` 
 TABLE is never changed. `--save` writes the accepted table to a new file, so once the node has taken
 the commands, run `mv new.xc node.xc`.
 
-To stop without commands, delete everything and save, or quit without changing a table that has
-errors. If the table had been reopened, your edits are kept in a draft, which `--resume` opens again.
-If the editor dies while it saves, you also get its file. That may be cut short, so look it over.
+To stop without commands, delete all your lines and save, with or without the header. Or quit without
+changing a table that has errors. If the table had been reopened, your edits are kept in a draft,
+which `--resume` opens again. If the editor dies while it saves, you also get its file. That may be
+cut short, so look it over.
 
 | Exit code | Meaning |
 |-|-|
 | 0 | The table was accepted, and its commands, if any, were printed. |
 | 1 | You canceled or gave up, or the editor failed or saved UTF-16 or Unicode line breaks. There are no commands. |
-| 2 | It couldn't start: a wrong option, no editor, or a file that's unreadable, inconsistent or in the way. |
+| 2 | It couldn't start: a wrong option, no editor, or a file that's unreadable, blank, inconsistent or in the way. |
 | 3 | The new table couldn't be saved, or the commands couldn't all be printed. Don't paste any. |
 
 ## What's proved and what's tested
@@ -67,8 +69,8 @@ line breaks:
 - Apart from `--help`, all that the tool prints on standard output is the commands from TABLE's
   table to the one that the editor last saved. It prints them only if the editor exited with 0 and
   any `--save` has worked, and `--save` writes just your lines.
-- The editor first shows TABLE, or the draft that `--resume` names. A blank save or draft is never
-  taken for a table.
+- The editor first shows TABLE, or the draft that `--resume` names. A blank save, draft or TABLE is
+  never taken for a table.
 - The printed text reads back as those commands, one on each line.
 - Applying the commands to the old table gives exactly the new one.
 - Each connect finds both of its slots free, and each disconnect finds its connection there.

@@ -1,7 +1,7 @@
 // Keeps a worksheet open in the technician's editor until its table is consistent.
 import ./connections { Table }
 import ./editor
-import ./worksheet { Worksheet }
+import ./worksheet { Worksheet, is_blank }
 
 // Why the editing ended without a table.
 pub type Stopped = canceled | gave_up
@@ -10,16 +10,16 @@ pub type Stopped = canceled | gave_up
 pub fn edit_until_consistent(edit sheet: Worksheet, command: editor.Command?) -> Table {
   claim if succeeds { sheet.accepted == result }
   claim if succeeds {
-    last editor.open returned saved and not editor.is_blank(saved) and sheet == Worksheet(saved)
+    last editor.open returned saved and not is_blank(saved) and sheet == Worksheet(saved)
   }
 
   loop {
     invariant if last editor.open returned saved {
-      not editor.is_blank(saved) and sheet == Worksheet(saved) and sheet.accepted is none
+      not is_blank(saved) and sheet == Worksheet(saved) and sheet.accepted is none
     }
 
     edited = editor.open(sheet.marked_text(), command)
-    if editor.is_blank(edited) { fail Stopped.canceled }
+    if is_blank(edited) { fail Stopped.canceled }
 
     revised = Worksheet(edited)
     is_unchanged = revised.typed == sheet.typed

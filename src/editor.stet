@@ -8,6 +8,7 @@ import io
 import sockets
 import terminal
 import ./lines
+import ./worksheet { is_blank }
 
 // A line for the shell, which is given the file's name after it.
 pub type Command = Text where not it.is_blank(), "can't be blank"
@@ -57,9 +58,6 @@ pub fn open(text: [u8], chosen: Command?) -> List<u8> {
   if status != :exited(0) { fail Failure.failed(status, none) }
   saved
 }
-
-// Such a file isn't a table. One with no connections still has its header, or a comment.
-pub fn is_blank(text: [u8]) -> Bool { text.utf8() is some(chars) and chars.is_blank() }
 
 // Such a file can't be reopened with marks, since they would leave it readable in no encoding.
 // No table has a line that starts with a NUL, and in UTF-16 nearly every line does.

@@ -10,6 +10,12 @@ pub fn line_with_unicode_break(text: [u8]) -> Int? {
   text[..first].count(byte => byte == '\n') + 1
 }
 
+pub fn unicode_breaks_to_lf(text: [u8]) -> List<u8> {
+  var changed = copy text
+  for ending in unicode_breaks { changed = changed.replace(ending, "\n") }
+  changed
+}
+
 // Whether `line` can be written before an LF and read back as it is.
 pub spec fn is_one_line(line: [u8]) -> Bool { not line.has('\n') and line.last() != '\r' }
 

@@ -14,7 +14,7 @@ import ./editing
 import ./editor
 import ./lines
 import ./table_text
-import ./worksheet { Worksheet }
+import ./worksheet { Worksheet, is_blank }
 
 // Opens a node's cross-connect table in your editor, and prints the commands for your changes.
 data Options {
@@ -56,14 +56,16 @@ claim before editor.open(shown) {
   }
 }
 
-// A blank file is never taken for a table, since that would disconnect everything. `run` has the
-// same claim for a draft.
+// A blank file is never taken for a table, since that would disconnect everything, or take slots
+// that are in use. `run` has the same claim for a draft.
 claim before editor.open(_) {
-  if last editor.open returned saved { not editor.is_blank(saved) }
+  if last editor.open returned saved { not is_blank(saved) }
 }
 
 claim before io.write_stdout(_) {
-  last editor.open returned saved and not editor.is_blank(saved)
+  last editor.open returned saved
+    and not is_blank(saved)
+    and every io.read_text(_) returned exported { not is_blank(exported) }
 }
 
 // --save writes what was typed, once it's accepted. Apart from that, only temporary files change.
@@ -97,7 +99,7 @@ fn check_line_breaks(text: [u8], name: Str) {
 // A draft has whatever the editor saved, so it may not be UTF-8.
 fn read_draft(path: Path) -> Worksheet {
   text = io.read(path) catch e { fail unusable(e) }
-  if editor.is_blank(text) {
+  if is_blank(text) {
     message = "{path.display()} is blank, so it has no edits to resume"
     fail Failure { exit: :cannot_start, message }
   }
@@ -113,6 +115,11 @@ fn read_draft(path: Path) -> Worksheet {
 
 // The technician can't mend this table in the editor, since the commands have to start from it.
 fn parse_current(text: Str, name: Str) -> Table {
+  if is_blank(text) {
+    advice = "If the node has no connections, say so in a comment, such as \"# no circuits\""
+    fail Failure { exit: :cannot_start, message: "{name} is blank. {advice}" }
+  }
+
   check_line_breaks(text, name)
   table_text.parse(text.trim_prefix(worksheet.byte_order_mark)) catch rejected {
     var message = "{name} can't be a node's current table, so correct that file first"
@@ -207,7 +214,7 @@ fn run(options: Options) {
   claim before editor.open(shown) {
     if options.resume is some(draft) and not editor.open called {
       last io.read(path: draft.path()) returned text
-        and not editor.is_blank(text)
+        and not is_blank(text)
         and shown == Worksheet(text).marked_text()
     }
   }

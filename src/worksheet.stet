@@ -5,7 +5,7 @@
 part proofs/worksheet
 
 import ./connections { Table }
-import ./lines { add_line, has_no_break, is_one_line, is_whole }
+import ./lines { add_line, has_no_break, is_one_line, is_whole, unicode_breaks_to_lf }
 import ./marks { find_mark, mark_size, marker }
 import ./table_format { connections_on, has_no_fault, is_at_fault }
 import ./table_text { LineError, are_errors_of, has_error }
@@ -131,6 +131,15 @@ fn Worksheet.status(self) -> Text {
   first = @errors.first() else return "Edit the node's cross-connect table."
   count = @errors.size.with_noun("error", "errors")
   "NOT ACCEPTED: {count}, starting on line {first.line_number}. To give up, quit with no change."
+}
+
+// Whether only white space is left without the tool's text. Such a file isn't a table, since one
+// with no connections has a comment. What follows a Unicode line break isn't part of a mark.
+pub fn is_blank(text: [u8]) -> Bool {
+  text.split('\n').all(line => {
+    typed = without_marks(unicode_breaks_to_lf(line))
+    typed.utf8() is some(chars) and chars.is_blank()
+  })
 }
 
 fn without_marks(text: [u8]) -> List<u8> {

@@ -574,6 +574,38 @@ test "of two runs that save to one name at once, only the one that saved prints"
   })
 }
 
+// Runs the tool, and does `meanwhile` when its editor is open in `round`.
+fn run_during(round: Int, arguments: Str, meanwhile: fn()) -> CommandResult {
+  write_file("slow-{round}", "")
+  process = start_command(arguments)
+  expect becomes_true(1s, () => shown(round) is not none)
+  meanwhile()
+  exit_code = process.wait_for_exit(1h) else panic("the run ends once its editor has")
+  CommandResult { exit_code, stdout: process.stdout(), stderr: process.stderr() }
+}
+
+const has_changed = "xconnect: no commands: node.xc has changed since the editing began\n"
+
+test "if TABLE changes while I edit, there are no commands and my edits are kept" with scenarios {
+  with_saves([node + "1/4 3/1\n"], () => {
+    outcome =
+      run_during(1, "node.xc --save new.xc", () => write_file("node.xc", node + "1/9 3/1\n"))
+    expect outcome.exit_code == 1 and outcome.stdout == "" and read_file("new.xc") is none
+    expect outcome.stderr.starts_with(has_changed)
+    expect named_drafts(outcome).map(draft => Worksheet(draft).typed)
+      == [(node + "1/4 3/1\n").bytes]
+  })
+}
+
+test "a TABLE that's only been rewritten hasn't changed, and the disconnects keep their order"
+    with scenarios {
+  with_saves(["1/1 2/1\n1/4 3/1\n"], () => {
+    rewritten = "# audited\n2/3 1/3\n01/02 2/2\n1/1 2/1\n"
+    expect run_during(1, "node.xc", () => write_file("node.xc", rewritten))
+      == CommandResult { stdout: "disconnect 1/2 2/2\ndisconnect 1/3 2/3\nconnect 1/4 3/1\n" }
+  })
+}
+
 // Adds a line that clashes, and mends it when it's marked. It exits with 1 if the disk fails it.
 fn mending_editor(_name: Str) -> u8 {
   {

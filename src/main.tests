@@ -712,3 +712,46 @@ test "pasting the printed text into a model of the node gives the table that was
     expect far_ends == new_ends
   })
 }
+
+// The same connections in the opposite order, each written the other way round, with a comment.
+fn rewritten(far_ends: Map<Text, Text>) -> Text {
+  lines = far_ends.filter_map((from, to) => if from > to { "0{from}\t{to}  # a\r\n" } else { none })
+  "\u{feff}# audited\n#>> a\n{lines.reversed().join("")}"
+}
+
+type Damage = removed | emptied | faulty | not_utf8 | unicode_break
+
+fn damage_table(text: Str, damage: Damage) {
+  match damage {
+    :removed => scenarios.remove_file("node.xc")
+    :emptied => write_file("node.xc", "")
+    :faulty => write_file("node.xc", "{text}oops\n")
+    :not_utf8 => write_file("node.xc", concat([text, "#", [0xfc]]))
+    :unicode_break => write_file("node.xc", "{text}#\u{2028}")
+  }
+}
+
+test "whatever happens to TABLE while I edit, I get commands just if it has the same connections" (
+  old_pairs: List<(SlotNumber, SlotNumber)>,
+  later_pairs: List<(SlotNumber, SlotNumber)>?,
+  damage: Damage?,
+  is_reopened: Bool,
+) with scenarios {
+  (old_text, old_ends) = model_table(old_pairs)
+  (_, later_ends) = model_table(later_pairs else old_pairs)
+  edited = old_text + "8/1 9/1\n"
+  with_saves(if is_reopened { ["oops\n", edited] } else { [edited] }, old_text, () => {
+    outcome = run_during(if is_reopened { 2 } else { 1 }, "node.xc --save new.xc", () => {
+      write_file("node.xc", rewritten(later_ends))
+      if damage is some(kind) { damage_table(old_text, kind) }
+    })
+
+    if later_ends == old_ends and damage is none {
+      expect outcome == CommandResult { stdout: "connect 8/1 9/1\n" }
+    } else {
+      expect outcome.exit_code == 1 and outcome.stdout == "" and read_file("new.xc") is none
+      expect outcome.stderr.starts_with(has_changed)
+      expect named_drafts(outcome).map(draft => Worksheet(draft).typed) == [edited.bytes]
+    }
+  })
+}

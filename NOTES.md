@@ -29,6 +29,8 @@
 6. Reopening the table never loses or changes what I typed.
 7. Joining a connection's line onto the tool's text never gets it disconnected.
 8. I get no commands from a blank save, draft or TABLE.
+9. I get no commands once the TABLE file has other connections than those that my edits are known to
+   have started from.
 
 ## Other rules
 - All the disconnects come first, in the old table's order, and then the connects, in the new one's.
@@ -63,7 +65,9 @@
   drafts: the file as the editor left it, and then the table as it was reopened.
 - A blank file is never a draft, and `--resume` refuses one.
 - A draft is a whole table. If TABLE has changed since it was made, resuming it undoes that change.
-- TABLE is read once, before the editor opens.
+- TABLE is read again once my table is accepted, even if I changed nothing. It isn't if it's a pipe,
+  a socket or a terminal, or is named `/dev/stdin`, `/dev/fd/0` or `/proc/self/fd/0`. A file that
+  has since been removed, or replaced by a pipe, has changed.
 - Standard output has only commands. The editor reads its keys from the terminal and draws there,
   whatever is redirected, so TABLE can be `/dev/stdin`. With no terminal at all, it reads standard
   input and prints on standard error. In a background job it reads standard input too.

@@ -36,6 +36,10 @@ two lines, it's an error until you move it or delete it. One behind a plain `#` 
 TABLE is never changed. `--save` writes the accepted table to a new file, so once the node has taken
 the commands, run `mv new.xc node.xc`.
 
+Once your table is accepted, TABLE is read again, unless it came from standard input or a pipe. If it
+has other connections by then, or would be refused, you get no commands and no `--save` file, and
+your edits are kept in a draft. Order, comments and how a connection is written don't count.
+
 To stop without commands, delete all your lines and save, with or without the header. Or quit without
 changing a table that has errors. If the table had been reopened, your edits are kept in a draft,
 which `--resume` opens again. If the editor dies while it saves, you also get its file. That may be
@@ -44,7 +48,7 @@ cut short, so look it over.
 | Exit code | Meaning |
 |-|-|
 | 0 | The table was accepted, and its commands, if any, were printed. |
-| 1 | You canceled or gave up, or the editor failed or saved UTF-16 or Unicode line breaks. There are no commands. |
+| 1 | You canceled or gave up, TABLE changed meanwhile, or the editor failed or saved UTF-16 or Unicode line breaks. There are no commands. |
 | 2 | It couldn't start: a wrong option, no editor, or a file that's unreadable, blank, inconsistent or in the way. |
 | 3 | The new table couldn't be saved, or the commands couldn't all be printed. Don't paste any. |
 

@@ -63,3 +63,12 @@ pub fn Table.of(connections: [Connection]) -> Table? {
 
   Table { connections }
 }
+
+// The order of the connections doesn't matter.
+pub fn Table.has_same_connections(self, other: Table) -> Bool {
+  claim result == every connection: Connection {
+    @connections.has(connection) == other.connections.has(connection)
+  }
+
+  Set.of(@connections) == Set.of(other.connections)
+}

@@ -40,11 +40,27 @@ type Failure { exit: Exit, message: Text, drafts: List<Path> = [] }
 // All that's printed is the commands from the table in TABLE to the one that the editor last saved.
 claim before io.write_stdout(printed) {
   not io.write_stdout called
-    and last io.read_text returned exported
     and last editor.open returned saved
-    and table_text.parse(exported.trim_prefix(worksheet.byte_order_mark)) returns current
     and Worksheet(saved).accepted is some(wanted)
-    and printed == commands.script(commands.plan(current, wanted))
+    and any io.read_text(_) returned exported {
+      table_text.parse(exported.trim_prefix(worksheet.byte_order_mark)) returns current
+        and printed == commands.script(commands.plan(current, wanted))
+    }
+}
+
+// Nothing is printed or saved unless TABLE had the same connections each time that it was read.
+// It's read again after the editor has last closed, unless it's a stream.
+claim before io.write_stdout(_) { is_table_unchanged() }
+claim before io.save_new(_, _) { is_table_unchanged() }
+
+spec fn is_table_unchanged() -> Bool {
+  (last is_stream returned true or after editor.open returned _ { io.read_text returned _ })
+    and last io.read_text returned latest
+    and table_text.parse(latest.trim_prefix(worksheet.byte_order_mark)) returns now
+    and every io.read_text(_) returned exported {
+      table_text.parse(exported.trim_prefix(worksheet.byte_order_mark)) returns earlier
+        and now.has_same_connections(earlier)
+    }
 }
 
 claim never uses Stdout except [io.write_stdout, cli.read, cli.report]  // These two are for --help.
@@ -136,6 +152,32 @@ fn not_accepted(reason: Str, draft: Path? = none) -> Failure {
   Failure { exit: :not_accepted, message: "no commands: {reason}", drafts }
 }
 
+// Whether a file can only be read once. Standard input is known by its name, since TABLE may also
+// name the file that it's redirected from.
+fn is_stream(path: Path) -> Bool {
+  if path.display() is "/dev/stdin" | "/dev/fd/0" | "/proc/self/fd/0" { return true }
+  stat = io.stat(path) catch e { fail unusable(e) }
+  stat is some(found) and found.kind is :pipe | :socket | :char_device
+}
+
+// The commands are only safe for `current`, which was read from `exported`.
+fn check_unchanged(file: cli.File, exported: Str, current: Table) {
+  reason = "{file.text()} has changed since the editing began"
+  is_same = {
+    // If a pipe has taken the file's place, reading it could wait forever with the edits unsaved.
+    if is_stream(file.path()) {
+      false
+    } else {
+      text = read_text(file.path())
+      text == exported or parse_current(text, file.text()).has_same_connections(current)
+    }
+  } catch refusal {
+    fail not_accepted("{reason}\nxconnect: {refusal.message}")
+  }
+
+  if not is_same { fail not_accepted(reason) }
+}
+
 fn describe(status: exec.ExitStatus) -> Text {
   match status {
     :exited(code) => "exited with code {code}"
@@ -202,8 +244,9 @@ fn keep_edits(sheet: Worksheet, failure: Failure) -> Failure {
 }
 
 fn run(options: Options) {
-  // TABLE is read once, and without --resume it's what the editor first shows.
-  claim before io.read_text(path, _) { path == options.current.path() and not io.read_text called }
+  // The claims above mean TABLE by these calls. Without --resume it's what the editor first shows.
+  claim before io.read_text(path, _) { path == options.current.path() }
+  claim before is_stream(path) { path == options.current.path() }
   claim before editor.open(shown) {
     if options.resume is none and not editor.open called {
       last io.read_text returned exported and shown == Worksheet(exported).marked_text()
@@ -224,6 +267,7 @@ fn run(options: Options) {
   claim before io.write_stdout(_) { options.save is none or io.save_new returned _ }
   claim if succeeds { io.write_stdout returned _ }
 
+  can_reread = not is_stream(options.current.path())
   exported = read_text(options.current.path())
   current = parse_current(exported, options.current.text())
   if options.save is some(file) { check_name_is_free(file.path()) }
@@ -237,6 +281,7 @@ fn run(options: Options) {
   var sheet = copy opened
   {
     wanted = edit_table(edit sheet, options.editor)
+    if can_reread { check_unchanged(options.current, exported, current) }
     if options.save is some(file) { save_table(file.path(), sheet) }
     print_commands(current, wanted)
   } catch failure {

@@ -7,8 +7,8 @@ import server/scenarios {
 const node = "# node 7\n1/1 2/1  # bank\n1/2 2/2\n1/3 2/3\n"
 
 // Each time that it's opened, this copies its file to shown-N, and replaces it with save-N if
-// there is one. It takes a minute if there's a file called slow-N, and exits with 1 if there's one
-// called crash-N.
+// there is one, or adds add-N to its end. It takes a minute if there's a file called slow-N, and
+// exits with 1 if there's one called crash-N.
 fn fake_editor(_name: Str) -> u8 {
   {
     file: Path = "{Env.get("APP_FILE") else panic("the editor is told its file in APP_FILE")}"
@@ -17,6 +17,7 @@ fn fake_editor(_name: Str) -> u8 {
     io.save("shown-{round}", io.read(file))
     if io.exists("slow-{round}") { _ = tasks.sleep(1m) }
     if io.exists("save-{round}") { io.save(file, io.read("save-{round}")) }
+    if io.exists("add-{round}") { io.save(file, io.read(file) + io.read("add-{round}")) }
     if io.exists("crash-{round}") { 1 } else { 0 }
   } catch e {
     panic("the fake editor failed: {e}")
@@ -447,6 +448,50 @@ test "a draft can be resumed, and its commands start from the current table" wit
     expect run_command("node.xc --resume {draft}")
       == CommandResult { stdout: "disconnect 1/3 2/3\n" }
     expect read_file("shown-3") == read_file("shown-2")
+  })
+}
+
+test "a draft is refused once TABLE has changed, until its header is deleted" with scenarios {
+  with_saves([], () => {
+    write_file("add-1", "1/4 3/1\n")
+    write_file("crash-1", "")
+    (_, draft) = run_leaving_draft("node.xc")
+    write_file("node.xc", node + "5/1 6/1\n")
+    expect run_command("node.xc --resume {draft}") == CommandResult {
+      exit_code: 2,
+      stderr: "xconnect: node.xc has changed since {draft} was begun, and resuming would undo that. "
+        + "To use the draft anyway, bring it up to date and delete its header\n",
+    }
+
+    expect shown(2) is none
+    text = read_file(draft) else panic("the draft is never removed")
+    write_file(draft, (text.lines()[4..] + ["5/1 6/1"]).join("\n"))
+    expect run_command("node.xc --resume {draft}") == CommandResult { stdout: "connect 1/4 3/1\n" }
+  })
+}
+
+test "an old draft that's pasted into the editor, header and all, gets no commands" with scenarios {
+  with_saves([], () => {
+    expect run_command("node.xc").exit_code == 0
+    old_draft = read_file("shown-1") else panic("the editor was opened")
+    write_file("node.xc", node + "5/1 6/1\n")
+    write_file("save-2", old_draft)
+    (result, draft) = run_leaving_draft("node.xc")
+    expect result == CommandResult {
+      exit_code: 1,
+      stderr: "xconnect: no commands: the editor saved the header of an old draft, "
+        + "and TABLE has changed since that was begun\n",
+    }
+
+    expect read_file(draft) == old_draft
+  })
+}
+
+test "a draft from before headers had a record opens as it is" with scenarios {
+  with_saves([], () => {
+    write_file("draft.xc", "#>> Edit the node's cross-connect table.\n1/1 2/1\n1/2 2/2\n")
+    expect run_command("node.xc --resume draft.xc")
+      == CommandResult { stdout: "disconnect 1/3 2/3\n" }
   })
 }
 

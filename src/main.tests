@@ -800,3 +800,64 @@ test "whatever happens to TABLE while I edit, I get commands just if it has the 
     }
   })
 }
+
+// Each way for a run to leave a draft.
+type Leaving = giving_up | canceling | crashing | unicode_break | changed_table | failed_save
+
+// Runs the tool so that it leaves a draft, and returns that with any fault mended.
+fn leave_draft(leaving: Leaving) -> Text {
+  write_file("add-1", match leaving {
+    :giving_up | :canceling => "# mine\noops\n"
+    :unicode_break => "# mine\u{2028}"
+    :crashing | :changed_table | :failed_save => "# mine\n"
+  })
+
+  if leaving == :canceling { write_file("save-2", "") }
+  if leaving == :crashing { write_file("crash-1", "") }
+
+  outcome = run_during(1, "node.xc --save missing/new.xc", () => {
+    if leaving == :changed_table { write_file("node.xc", "8/1 9/1\n") }
+  })
+
+  [draft] = named_drafts(outcome) else panic("the run leaves one draft: {outcome.stderr}")
+  draft.utf8_lossy().replace("oops", "").replace("\u{2028}", "\n")
+}
+
+// What may be done to a draft while it's put aside.
+type Handling = as_it_is | cr_lf | order_mark | joined_header | comment_above
+
+fn handled(draft: Str, handling: Handling) -> Text {
+  match handling {
+    :as_it_is => draft
+    :cr_lf => draft.replace("\n", "\r\n")
+    :order_mark => "\u{feff}{draft}"
+    :joined_header => draft.replace("\n#>>", " #>>")
+    :comment_above => "# for Monday\n{draft}"
+  }
+}
+
+test "however a draft was left, it's taken just if TABLE has the connections that it began with" (
+  old_pairs: List<(SlotNumber, SlotNumber)>,
+  later_pairs: List<(SlotNumber, SlotNumber)>?,
+  leaving: Leaving,
+  handling: Handling,
+  is_pasted: Bool,
+) with scenarios {
+  (old_text, old_ends) = model_table(old_pairs)
+  (_, later_ends) = model_table(later_pairs else old_pairs)
+  with_saves([], old_text, () => {
+    draft = handled(leave_draft(leaving), handling)
+    write_file("node.xc", rewritten(later_ends))
+    round = if shown(2) is none { 2 } else { 3 }
+    write_file(if is_pasted { "save-{round}" } else { "draft.xc" }, draft)
+
+    outcome = run_command(if is_pasted { "node.xc" } else { "node.xc --resume draft.xc" })
+    expect outcome.stdout == ""
+    if later_ends == old_ends {
+      expect outcome.exit_code == 0
+    } else {
+      expect outcome.exit_code == if is_pasted { 1 } else { 2 }
+      expect outcome.stderr.contains("has changed")
+    }
+  })
+}

@@ -13,9 +13,6 @@
 - **Should the table have to end with a line of the tool's?** A save or a draft that's cut short is
   taken as whole, so all that's missing is disconnected. A last line would catch that, but a
   script's table would have to have it.
-- **Should the tool stop if TABLE has changed meanwhile?** It doesn't look. If a colleague updates
-  TABLE while the editor is open, the commands may take their slots, and `--save` leaves out their
-  change. Resuming an older draft undoes such a change. The tool could refuse in both cases.
 - **Should the tool ask before it acts on an editor that didn't wait?** One that returns at once,
   such as `code` without `--wait`, counts as closed with no change. So a valid draft gets its
   commands unseen. And a script that changes a faulty table on every save is reopened until Ctrl-C.
@@ -64,7 +61,11 @@
 - If the editor changes a reopened table and then fails, or its save is refused, there are two
   drafts: the file as the editor left it, and then the table as it was reopened.
 - A blank file is never a draft, and `--resume` refuses one.
-- A draft is a whole table. If TABLE has changed since it was made, resuming it undoes that change.
+- The header has four lines, and the first ends with a fingerprint of TABLE's connections. A draft
+  is refused if it has another table's anywhere in it. A save that has one, as when an old draft is
+  pasted in, gives no commands (exit 1) and is kept as a draft.
+- A draft is a whole table, so one with no fingerprint undoes any change to TABLE since it was made.
+  That's so if the fingerprint is partly deleted, or the editor failed after I'd deleted the header.
 - TABLE is read again once my table is accepted, even if I changed nothing. It isn't if it's a pipe,
   a socket or a terminal, or is named `/dev/stdin`, `/dev/fd/0` or `/proc/self/fd/0`. A file that
   has since been removed, or replaced by a pipe, has changed.

@@ -45,11 +45,14 @@ changing a table that has errors. If the table had been reopened, your edits are
 which `--resume` opens again. If the editor dies while it saves, you also get its file. That may be
 cut short, so look it over.
 
+The header records which connections TABLE had when the editing began. If it has others now,
+`--resume` refuses the draft. To use it anyway, bring it up to date and delete its header.
+
 | Exit code | Meaning |
 |-|-|
 | 0 | The table was accepted, and its commands, if any, were printed. |
-| 1 | You canceled or gave up, TABLE changed meanwhile, or the editor failed or saved UTF-16 or Unicode line breaks. There are no commands. |
-| 2 | It couldn't start: a wrong option, no editor, or a file that's unreadable, blank, inconsistent or in the way. |
+| 1 | You canceled or gave up, TABLE changed meanwhile, or the editor failed or saved UTF-16, Unicode line breaks or an old draft. There are no commands. |
+| 2 | It couldn't start: a wrong option, no editor, or a file that's unreadable, blank, inconsistent, out of date or in the way. |
 | 3 | The new table couldn't be saved, or the commands couldn't all be printed. Don't paste any. |
 
 ## What's proved and what's tested

@@ -1,13 +1,18 @@
 // Keeps a worksheet open in the technician's editor until its table is consistent.
 import ./connections { Table }
 import ./editor
+import ./fingerprint { Fingerprint }
 import ./worksheet { Worksheet, is_blank }
 
 // Why the editing ended without a table.
 pub type Stopped = canceled | gave_up
 
 // However this ends, `sheet` is left with the last text that the editor returned and wasn't blank.
-pub fn edit_until_consistent(edit sheet: Worksheet, command: editor.Command?) -> Table {
+pub fn edit_until_consistent(
+  edit sheet: Worksheet,
+  origin: Fingerprint,
+  command: editor.Command?,
+) -> Table {
   claim if succeeds { sheet.accepted == result }
   claim if succeeds {
     last editor.open returned saved and not is_blank(saved) and sheet == Worksheet(saved)
@@ -18,7 +23,7 @@ pub fn edit_until_consistent(edit sheet: Worksheet, command: editor.Command?) ->
       not is_blank(saved) and sheet == Worksheet(saved) and sheet.accepted is none
     }
 
-    edited = editor.open(sheet.marked_text(), command)
+    edited = editor.open(sheet.marked_text(origin), origin, command)
     if is_blank(edited) { fail Stopped.canceled }
 
     revised = Worksheet(edited)

@@ -7,6 +7,7 @@ import exec
 import io
 import sockets
 import terminal
+import ./fingerprint { Fingerprint }
 import ./lines
 import ./worksheet { is_blank }
 
@@ -18,6 +19,7 @@ pub type Failure =
   | failed(exec.ExitStatus, draft: Path?)  // `draft` has what it saved before it failed.
   | saved_utf16(draft: Path)
   | saved_unicode_break(line_number: Int, draft: Path)
+  | saved_old_draft(draft: Path)  // Its header records another table than `origin`.
 
 // Others may share the folder, so the file is private and its name can't be guessed.
 pub fn save_temporary(text: [u8]) -> Path {
@@ -30,7 +32,7 @@ pub fn save_temporary(text: [u8]) -> Path {
 
 // Returns exactly the bytes that the editor saved. With no `chosen` command, VISUAL or EDITOR names
 // it.
-pub fn open(text: [u8], chosen: Command?) -> List<u8> {
+pub fn open(text: [u8], origin: Fingerprint, chosen: Command?) -> List<u8> {
   // The editor is given a file that holds `text`, and that file is read once the editor has ended.
   claim before run_on_terminal(_, edited) {
     last save_temporary(text: text) returned path and path == edited
@@ -52,6 +54,8 @@ pub fn open(text: [u8], chosen: Command?) -> List<u8> {
   if has_edits and lines.line_with_unicode_break(saved) is some(line_number) {
     fail Failure.saved_unicode_break(line_number, file)
   }
+
+  if not is_blank(saved) and not origin.agrees_with(saved) { fail Failure.saved_old_draft(file) }
 
   // A file that's left behind isn't worth losing the edits for.
   io.remove(file) catch _ {}

@@ -12,6 +12,7 @@ import ./commands
 import ./connections { Table }
 import ./editing
 import ./editor
+import ./fingerprint { Fingerprint }
 import ./lines
 import ./table_text
 import ./worksheet { Worksheet, is_blank }
@@ -66,10 +67,22 @@ spec fn is_table_unchanged() -> Bool {
 claim never uses Stdout except [io.write_stdout, cli.read, cli.report]  // These two are for --help.
 
 // The editor is reopened with what it last saved, and only if that has errors.
-claim before editor.open(shown) {
+claim before editor.open(shown, origin) {
   if last editor.open returned saved {
-    Worksheet(saved).accepted is none and shown == Worksheet(saved).marked_text()
+    Worksheet(saved).accepted is none and shown == Worksheet(saved).marked_text(origin)
   }
+}
+
+// The header has the fingerprint of TABLE as it was at the start, and a save that has another gets
+// no commands. `run` has the same claim for a draft.
+claim before editor.open(_, origin) {
+  last io.read_text returned exported
+    and table_text.parse(exported.trim_prefix(worksheet.byte_order_mark)) returns current
+    and origin == Fingerprint(current)
+}
+
+claim before io.write_stdout(_) {
+  last editor.open(_, origin) returned saved and origin.agrees_with(saved)
 }
 
 // A blank file is never taken for a table, since that would disconnect everything, or take slots
@@ -113,7 +126,7 @@ fn check_line_breaks(text: [u8], name: Str) {
 }
 
 // A draft has whatever the editor saved, so it may not be UTF-8.
-fn read_draft(path: Path) -> Worksheet {
+fn read_draft(path: Path, origin: Fingerprint, table_name: Str) -> Worksheet {
   text = io.read(path) catch e { fail unusable(e) }
   if is_blank(text) {
     message = "{path.display()} is blank, so it has no edits to resume"
@@ -126,6 +139,13 @@ fn read_draft(path: Path) -> Worksheet {
   }
 
   check_line_breaks(text, path.display())
+  if not origin.agrees_with(text) {
+    message =
+      "{table_name} has changed since {path.display()} was begun, and resuming would undo that. "
+        + "To use the draft anyway, bring it up to date and delete its header"
+    fail Failure { exit: :cannot_start, message }
+  }
+
   Worksheet(text)
 }
 
@@ -186,8 +206,8 @@ fn describe(status: exec.ExitStatus) -> Text {
   }
 }
 
-fn edit_table(edit sheet: Worksheet, command: editor.Command?) -> Table {
-  editing.edit_until_consistent(edit sheet, command) catch e {
+fn edit_table(edit sheet: Worksheet, origin: Fingerprint, command: editor.Command?) -> Table {
+  editing.edit_until_consistent(edit sheet, origin, command) catch e {
     fail match e {
       editing.Stopped(:canceled) => not_accepted("the edit was canceled")
       editing.Stopped(:gave_up) => not_accepted("the table was closed with its errors unchanged")
@@ -196,6 +216,10 @@ fn edit_table(edit sheet: Worksheet, command: editor.Command?) -> Table {
         not_accepted("the editor saved UTF-16, so convert the draft to UTF-8", draft)
       editor.Failure(:saved_unicode_break(line_number, draft)) => not_accepted(
         "the editor saved {describe_unicode_break(line_number)}, so change it to LF in the draft",
+        draft,
+      )
+      editor.Failure(:saved_old_draft(draft)) => not_accepted(
+        "the editor saved the header of an old draft, and TABLE has changed since that was begun",
         draft,
       )
       editor.Failure(:not_set) => Failure {
@@ -233,8 +257,8 @@ fn print_commands(current: Table, wanted: Table) {
 }
 
 // If there's nowhere to save the edits, the screen is the last place that they can be copied from.
-fn keep_edits(sheet: Worksheet, failure: Failure) -> Failure {
-  draft = editor.save_temporary(sheet.marked_text()) catch e {
+fn keep_edits(sheet: Worksheet, origin: Fingerprint, failure: Failure) -> Failure {
+  draft = editor.save_temporary(sheet.marked_text(origin)) catch e {
     edits = system.decode_file_name(sheet.typed)  // Bytes that aren't UTF-8 are shown as escapes.
     lost = "your edits couldn't be saved ({e.unquoted()}), so here they are:\n{edits}"
     return Failure { ..failure, message: "{failure.message}\nxconnect: {lost.trim_end()}" }
@@ -247,18 +271,19 @@ fn run(options: Options) {
   // The claims above mean TABLE by these calls. Without --resume it's what the editor first shows.
   claim before io.read_text(path, _) { path == options.current.path() }
   claim before is_stream(path) { path == options.current.path() }
-  claim before editor.open(shown) {
+  claim before editor.open(shown, origin) {
     if options.resume is none and not editor.open called {
-      last io.read_text returned exported and shown == Worksheet(exported).marked_text()
+      last io.read_text returned exported and shown == Worksheet(exported).marked_text(origin)
     }
   }
 
-  // With --resume it first shows the draft, which isn't blank.
-  claim before editor.open(shown) {
+  // With --resume it first shows the draft, which isn't blank or from another table.
+  claim before editor.open(shown, origin) {
     if options.resume is some(draft) and not editor.open called {
       last io.read(path: draft.path()) returned text
         and not is_blank(text)
-        and shown == Worksheet(text).marked_text()
+        and origin.agrees_with(text)
+        and shown == Worksheet(text).marked_text(origin)
     }
   }
 
@@ -272,21 +297,22 @@ fn run(options: Options) {
   current = parse_current(exported, options.current.text())
   if options.save is some(file) { check_name_is_free(file.path()) }
 
+  origin = Fingerprint(current)
   opened = if options.resume is some(draft) {
-    read_draft(draft.path())
+    read_draft(draft.path(), origin, options.current.text())
   } else {
     Worksheet(exported)
   }
 
   var sheet = copy opened
   {
-    wanted = edit_table(edit sheet, options.editor)
+    wanted = edit_table(edit sheet, origin, options.editor)
     if can_reread { check_unchanged(options.current, exported, current) }
     if options.save is some(file) { save_table(file.path(), sheet) }
     print_commands(current, wanted)
   } catch failure {
     // A draft that the editor left is no substitute, since it may have died while writing that.
-    fail if sheet.typed != opened.typed { keep_edits(sheet, failure) } else { failure }
+    fail if sheet.typed != opened.typed { keep_edits(sheet, origin, failure) } else { failure }
   }
 }
 

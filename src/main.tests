@@ -6,6 +6,12 @@ import server/scenarios {
 
 const node = "# node 7\n1/1 2/1  # bank\n1/2 2/2\n1/3 2/3\n"
 
+// The editor's file for `text`, when TABLE has the connections of `node`.
+fn as_shown(text: [u8]) -> List<u8> {
+  current = table_text.parse(node) catch _ { panic("the node's table is consistent") }
+  Worksheet(text).marked_text(Fingerprint(current))
+}
+
 // Each time that it's opened, this copies its file to shown-N, and replaces it with save-N if
 // there is one, or adds add-N to its end. It takes a minute if there's a file called slow-N, and
 // exits with 1 if there's one called crash-N.
@@ -101,7 +107,7 @@ test "deleting everything cancels" with scenarios {
 }
 
 test "leaving only the header cancels" with scenarios {
-  with_saves([Worksheet("").marked_text()], () => {
+  with_saves([as_shown("")], () => {
     expect run_command("node.xc --save new.xc")
       == CommandResult { exit_code: 1, stderr: "xconnect: no commands: the edit was canceled\n" }
     expect read_file("new.xc") is none
@@ -145,7 +151,7 @@ const hidden = "  #>> ERROR: there's a connection behind #>>: move it to its own
 
 test "a line that's joined onto the header is marked, and stays until it's moved" with scenarios {
   current = "1/1 2/1  # bank\n1/2 2/2\n1/3 2/3\n"
-  joined = Worksheet(current).marked_text().replace("\n1/1 ", " 1/1 ")
+  joined = as_shown(current).replace("\n1/1 ", " 1/1 ")
   with_saves([joined, current.replace("2/3", "2/4")], current, () => {
     expect run_command("node.xc")
       == CommandResult { stdout: "disconnect 1/3 2/3\nconnect 1/3 2/4\n" }
@@ -177,8 +183,8 @@ test "the example in a mark isn't a hidden connection, and nor is one behind a p
 }
 
 test "an editor that always joins the same two lines isn't reopened forever" with scenarios {
-  once = Worksheet("1/1 2/1\n").marked_text().replace("isn't.\n", "isn't. ")
-  twice = Worksheet(once).marked_text().replace("isn't.\n", "isn't. ")
+  once = as_shown("1/1 2/1\n").replace("isn't.\n", "isn't. ")
+  twice = as_shown(once).replace("isn't.\n", "isn't. ")
   with_saves([once, twice], () => {
     expect run_command("node.xc").exit_code == 1 and shown(3) is none
   })
@@ -200,7 +206,7 @@ test "a current table with a connection behind #>> is refused" with scenarios {
 const stray_return = "  #>> ERROR: there's a carriage return in the middle of this line\n"
 
 // What an editor saves if it's told to end lines with CR alone, and nothing else is changed.
-fn with_returns(text: [u8]) -> List<u8> { Worksheet(text).marked_text().replace("\n", "\r") }
+fn with_returns(text: [u8]) -> List<u8> { as_shown(text).replace("\n", "\r") }
 
 test "lines that end with CR alone are marked, and not taken for an empty table" with scenarios {
   with_saves([with_returns(node), node], () => {
@@ -230,7 +236,7 @@ test "a draft whose lines end with CR alone is marked too" with scenarios {
 }
 
 test "lines that end with U+2028 aren't taken for an empty table" with scenarios {
-  saved = Worksheet(node).marked_text().replace("\n", "\u{2028}")
+  saved = as_shown(node).replace("\n", "\u{2028}")
   with_saves([saved], () => {
     (result, draft) = run_leaving_draft("node.xc")
     expect result == CommandResult {
@@ -287,7 +293,7 @@ test "the same table gets no commands, however its lines end and wherever it com
   source: Source,
 ) with scenarios {
   var text = List<u8>()
-  for at, line in Worksheet(node).marked_text().lines() {
+  for at, line in as_shown(node).lines() {
     text.extend(concat([line, (endings.get(at) else Ending.lf).text]))
   }
 
@@ -299,7 +305,7 @@ test "the same table gets no commands, however its lines end and wherever it com
 }
 
 table Filler | bytes: [u8] {
-  header     | Worksheet("").marked_text()
+  header     | as_shown("")
   mark       | "#>> a"
   error_mark | "  #>> ERROR: expected two slots, as in 1/3 2/7\n"
   space      | " \t"
@@ -351,7 +357,7 @@ test "a line that stays in Latin-1 is never accepted, and its draft resumes as i
 }
 
 test "a save in UTF-16 isn't reopened, and is kept as it is until it's converted" with scenarios {
-  typed = Worksheet("1/1 2/1\n1/2 2/2\n").marked_text()
+  typed = as_shown("1/1 2/1\n1/2 2/2\n")
   is_big_endian = each(false, true)
   wide = typed.flat_map(byte => if is_big_endian { [0, byte] } else { [byte, 0] })
   with_saves([wide], () => {
@@ -532,7 +538,7 @@ test "an earlier round's edits are kept if the editor crashes partway through a 
     write_file("crash-2", "")
     outcome = run_command("node.xc")
     expect outcome.exit_code == 1 and outcome.stdout == ""
-    expect named_drafts(outcome) == ["1/1 2", Worksheet("1/1 2/1\n1/2 2/1\n").marked_text()]
+    expect named_drafts(outcome) == ["1/1 2", as_shown("1/1 2/1\n1/2 2/1\n")]
   })
 }
 
@@ -544,7 +550,7 @@ test "however a run ends without commands, the table that was last reopened is i
   crashes: Bool,
 ) with scenarios {
   edited = "1/1 2/1  # an hour's work\n1/2 2/1\n"
-  reopened = Worksheet(edited).marked_text()
+  reopened = as_shown(edited)
   left = concat([reopened[..Int(kept_size) % (reopened.size + 1)], added])
   with_saves([edited, if is_wide { left.flat_map(byte => [byte, 0]) } else { left }], () => {
     if crashes { write_file("crash-2", "") }
@@ -601,7 +607,7 @@ test "if the new table can't be saved, there are no commands and the edits are k
     (result, draft) = run_leaving_draft("node.xc --save missing/new.xc")
     expect result.exit_code == 3 and result.stdout == ""
     expect result.stderr.starts_with("xconnect: no commands: the new table couldn't be saved: ")
-    expect read_file_bytes(draft) == Worksheet("1/1 2/1\n").marked_text()
+    expect read_file_bytes(draft) == as_shown("1/1 2/1\n")
   })
 }
 
@@ -706,7 +712,7 @@ test "a table that's closed with no change gets no commands, however it's writte
     text.add(before.map(part => part.text).join(""))
     text.add("1/{timeslot} 2/{timeslot}{after.map(part => part.text).join("")}\n")
     current = parse_current(text, "node.xc") catch _ { return }
-    wanted = Worksheet(Worksheet(text).marked_text()).accepted
+    wanted = Worksheet(as_shown(text)).accepted
     expect wanted?.connections == current.connections
   }
 }

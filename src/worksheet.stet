@@ -5,6 +5,7 @@
 part proofs/worksheet
 
 import ./connections { Table }
+import ./fingerprint { Fingerprint }
 import ./lines { add_line, has_no_break, is_one_line, is_whole, unicode_breaks_to_lf }
 import ./marks { find_mark, mark_size, marker }
 import ./table_format { connections_on, has_no_fault, is_at_fault }
@@ -21,7 +22,8 @@ const instructions: List<Text> = [
   "# starts a comment, which is kept. Text after {marker} is the tool's, and isn't.",
 ]
 
-// The instructions and a line of status come before the technician's lines.
+// The instructions and a line with the status and the fingerprint come before the technician's
+// lines.
 const header_size = instructions.size + 1
 const first_line_number = header_size + 1
 
@@ -62,7 +64,7 @@ pub fn Worksheet.new(text: [u8]) -> Worksheet {
   Worksheet { typed, accepted, errors: [] }
 }
 
-pub fn Worksheet.marked_text(self) -> List<u8> {
+pub fn Worksheet.marked_text(self, origin: Fingerprint) -> List<u8> {
   // Below the header, each line that's at fault has a mark after it, and the rest are as typed.
   claim result.line_list().size == header_size + @typed.line_list().size
   claim every at, line in @typed.line_list() {
@@ -71,7 +73,7 @@ pub fn Worksheet.marked_text(self) -> List<u8> {
 
   claim every at in 0..header_size { is_header_line(result.line_list()[at]) }
 
-  var text = @header()
+  var text = @header(origin)
   errors_by_line = @errors.group_by(error => error.line_number)
   for index, line in @typed.lines() {
     invariant is_whole(text), text.line_list().size == header_size + index
@@ -110,12 +112,12 @@ fn with_mark(line: [u8], errors: [LineError]) -> List<u8> {
   marked
 }
 
-fn Worksheet.header(self) -> List<u8> {
+fn Worksheet.header(self, origin: Fingerprint) -> List<u8> {
   claim is_whole(result), result.line_list().size == header_size
   claim every line in result.line_list() { is_header_line(line) }
 
   var text = List<u8>()
-  add_line(edit text, "{marker} {@status()}")
+  add_line(edit text, concat(["{marker} {@status()}{gap}", origin.record()]))
   for at, line in instructions {
     invariant is_whole(text), text.line_list().size == at + 1
 
@@ -254,9 +256,9 @@ pub spec fn typed_lines(lines: [List<u8>]) -> [List<u8>] {
 }
 
 // Whatever was typed, a worksheet that's closed with no change has just the same bytes.
-pub proof fn reopening_changes_nothing(sheet: Worksheet) {
-  claim Worksheet(sheet.marked_text()).typed == sheet.typed
+pub proof fn reopening_changes_nothing(sheet: Worksheet, origin: Fingerprint) {
+  claim Worksheet(sheet.marked_text(origin)).typed == sheet.typed
 
-  shown = sheet.marked_text().line_list()
+  shown = sheet.marked_text(origin).line_list()
   shown_lines_read_back(sheet.typed.line_list(), shown, shown.size)
 }

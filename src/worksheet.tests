@@ -1,6 +1,8 @@
+fn origin() -> Fingerprint { Fingerprint(table_text.parse("# no circuits")) }
+
 test "a consistent table is shown as it was typed, below the header" {
-  expect Worksheet("2/7  1/3 # bank\n\n1/4 2/8").marked_text() == """
-    #>> Edit the node's cross-connect table.
+  expect Worksheet("2/7  1/3 # bank\n\n1/4 2/8").marked_text(origin()) == """
+    #>> Edit the node's cross-connect table.  #>> Started from table odlameecjipmbmbejkplpemijjgpljce
     #>> Write one connection on each line, as two slots: CARD/TIMESLOT CARD/TIMESLOT
     #>> Save and quit to check the table. To cancel, delete everything and save.
     #>> # starts a comment, which is kept. Text after #>> is the tool's, and isn't.
@@ -14,8 +16,8 @@ test "a consistent table is shown as it was typed, below the header" {
 test "errors are marked on their lines, and name other lines by the editor's numbers" {
   sheet = Worksheet("1/1 2/1\n1/2 2/2\n2/1 1/1 # again\n1/3\n")
   expect sheet.accepted is none
-  expect sheet.marked_text() == """
-    #>> NOT ACCEPTED: 5 errors, starting on line 5. To give up, quit with no change.
+  expect sheet.marked_text(origin()) == """
+    #>> NOT ACCEPTED: 5 errors, starting on line 5. To give up, quit with no change.  #>> Started from table odlameecjipmbmbejkplpemijjgpljce
     #>> Write one connection on each line, as two slots: CARD/TIMESLOT CARD/TIMESLOT
     #>> Save and quit to check the table. To cancel, delete everything and save.
     #>> # starts a comment, which is kept. Text after #>> is the tool's, and isn't.
@@ -28,15 +30,15 @@ test "errors are marked on their lines, and name other lines by the editor's num
 }
 
 test "a line that's mended loses its mark, and so does the line that it clashed with" {
-  shown = Worksheet("1/1 2/1\n1/1 2/2\n").marked_text()
+  shown = Worksheet("1/1 2/1\n1/1 2/2\n").marked_text(origin())
   mended = Worksheet(shown.replace("1/1 2/2", "1/2 2/2"))
   expect mended.accepted is not none
   expect mended.typed == "1/1 2/1\n1/2 2/2\n"
-  expect not mended.marked_text().contains("ERROR")
+  expect not mended.marked_text(origin()).contains("ERROR")
 }
 
 test "a connection that's typed above the header, or in front of one of its lines, counts" {
-  sheet = Worksheet(concat(["1/1 2/1\n1/2 2/2", Worksheet("").marked_text()]))
+  sheet = Worksheet(concat(["1/1 2/1\n1/2 2/2", Worksheet("").marked_text(origin())]))
   expect sheet.typed == "1/1 2/1\n1/2 2/2\n"
 }
 
@@ -50,8 +52,8 @@ test "a mark can't hide what's typed behind a carriage return" {
   sheet = Worksheet(text)
   expect sheet.typed == typed
   expect sheet.accepted is none
-  expect Worksheet(sheet.marked_text()).typed == typed
-  expect Worksheet(sheet.marked_text().replace("\n", "\r")).accepted is none
+  expect Worksheet(sheet.marked_text(origin())).typed == typed
+  expect Worksheet(sheet.marked_text(origin()).replace("\n", "\r")).accepted is none
 }
 
 table Piece | bytes: [u8] {
@@ -72,8 +74,8 @@ test "reopening never loses or changes what was typed" (pieces: List<Piece>) {
   typed = concat(pieces.map(piece => piece.bytes)) + "\n"
   sheet = Worksheet(typed)
   expect sheet.typed == typed
-  expect Worksheet(sheet.marked_text()).typed == typed
-  expect sheet.marked_text().contains("ERROR") == (sheet.accepted is none)
+  expect Worksheet(sheet.marked_text(origin())).typed == typed
+  expect sheet.marked_text(origin()).contains("ERROR") == (sheet.accepted is none)
 }
 
 table OddPiece | text: Str {
@@ -108,12 +110,12 @@ test "among marks and carriage returns, nothing typed is lost or hidden" (pieces
 
 test "a worksheet that's closed with no change is the same worksheet" (text: List<u8>) {
   sheet = Worksheet(text)
-  expect Worksheet(sheet.marked_text()).typed == sheet.typed
+  expect Worksheet(sheet.marked_text(origin())).typed == sheet.typed
 }
 
 test "that's so with odd line endings and byte-order marks too" {
   sheet = Worksheet(each("1/1 2/1\r\r\n", "oops\r\r\n", "1/1 2/1\r", "#>>\n\u{feff}1/1 2/1\n"))
-  expect Worksheet(sheet.marked_text()).typed == sheet.typed
+  expect Worksheet(sheet.marked_text(origin())).typed == sheet.typed
 }
 
 // Between them, these get each kind of mark.
@@ -152,7 +154,7 @@ test "a connection that's joined onto any of the tool's text is marked, and kept
   has_comment: Bool,
 ) {
   line = "{ends.first}{spacing.text}{ends.second}{if has_comment { "  # bank" } else { "" }}"
-  shown = Worksheet(faulty.map(fault => copy fault.line).join("\n")).marked_text()
+  shown = Worksheet(faulty.map(fault => copy fault.line).join("\n")).marked_text(origin())
   var lines = shown.lines().map(text => copy text)
   var marked = List<Int>()
   for at, text in lines {
@@ -162,7 +164,7 @@ test "a connection that's joined onto any of the tool's text is marked, and kept
   lines[marked[Int(position) % marked.size]].extend("{glue?.text else ""}{line}")
 
   sheet = Worksheet(lines.join("\n"))
-  reopened = sheet.marked_text()
+  reopened = sheet.marked_text(origin())
   kept = line.replace("\u{feff}", "")
   expect sheet.accepted is none
   expect reopened.contains("{kept}  #>> ERROR: ")

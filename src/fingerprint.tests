@@ -1,0 +1,26 @@
+import ./table_text
+
+fn of(text: Str) -> Fingerprint { Fingerprint(table_text.parse(text)) }
+
+// The letters are from sha256sum, given the three connections in order, each on its own line.
+test "the record is the one that drafts already have" {
+  expect of("2/3 1/10\n1/1 2/1  # bank\n01/02 2/2").record()
+    == "#>> Started from table dnioklgkioapkakihdcgcmdhkcfmeaic"
+}
+
+test "a text agrees unless one of its records is of another table" {
+  (ours, theirs) = (of("1/1 2/1"), of(each("", "1/1 2/2", "1/1 2/1\n1/2 2/2")))
+  expect ours.agrees_with(each([], ours.record(), ours.record() + ours.record()))
+  expect not ours.agrees_with(concat([
+    each([], ours.record()),
+    theirs.record(),
+    each("", "\r\n", "and more", "1/1 2/1"),
+  ]))
+}
+
+test "a record that's partly deleted is no record" {
+  record = of("1/1 2/2").record()
+  expect of("1/1 2/1").agrees_with(
+    record[..each(0..record.size)] + each("", "\n#>> Write one connection on each line")
+  )
+}

@@ -64,11 +64,15 @@ pub fn Table.of(connections: [Connection]) -> Table? {
   Table { connections }
 }
 
-// The order of the connections doesn't matter.
 pub fn Table.has_same_connections(self, other: Table) -> Bool {
-  claim result == every connection: Connection {
-    @connections.has(connection) == other.connections.has(connection)
-  }
+  claim result == are_the_same(self, other)
 
   Set.of(@connections) == Set.of(other.connections)
+}
+
+// The order of the connections doesn't matter.
+pub spec fn are_the_same(a: Table, b: Table) -> Bool {
+  every connection: Connection {
+    a.connections.has(connection) == b.connections.has(connection)
+  }
 }

@@ -18,6 +18,10 @@ pub fn edit_until_consistent(
     last editor.open returned saved and not is_blank(saved) and sheet == Worksheet(saved)
   }
 
+  claim if succeeds {
+    last editor.open(_, recorded) returned saved and recorded.agrees_with(saved)
+  }
+
   loop {
     invariant if last editor.open returned saved {
       not is_blank(saved) and sheet == Worksheet(saved) and sheet.accepted is none

@@ -42,6 +42,7 @@ pub fn open(text: [u8], origin: Fingerprint, chosen: Command?) -> List<u8> {
 
   claim if succeeds { last run_on_terminal returned :exited(0) }
   claim if succeeds { last io.read returned contents and result == contents }
+  claim if succeeds { is_blank(result) or origin.agrees_with(result) }
 
   command = chosen else chosen_in("VISUAL") else chosen_in("EDITOR") else fail Failure.not_set
   file = save_temporary(text)

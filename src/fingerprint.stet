@@ -3,7 +3,8 @@
 // Drafts keep this record, so a change to how it's worked out would have them all refused.
 import sha256
 import ./connections { Table }
-import ./marks { marker }
+import ./lines { has_no_break }
+import ./marks { is_ascii_without_slash, marker }
 
 const label = "{marker} Started from table "
 
@@ -29,7 +30,11 @@ pub fn Fingerprint.new(current: Table) -> Fingerprint {
   Fingerprint { letters }
 }
 
-pub fn Fingerprint.record(self) -> List<u8> { concat([label, @letters]) }
+pub fn Fingerprint.record(self) -> List<u8> {
+  claim has_no_break(result), is_ascii_without_slash(result)
+
+  concat([label, @letters])
+}
 
 // Whether a text has no record of another table, wherever its header has been moved or joined to.
 pub fn Fingerprint.agrees_with(self, text: [u8]) -> Bool {

@@ -1,6 +1,8 @@
 // Builds a text a line at a time, so that `lines` reads the same lines back, and finds the line
 // breaks that `lines` would miss.
 
+pub const byte_order_mark = "\u{feff}"
+
 const unicode_breaks: List<Text> = ["\u{85}", "\u{2028}", "\u{2029}"]
 
 // The number of the first line that has one of Unicode's own line breaks. An editor may show a new
@@ -46,5 +48,13 @@ proof fn line_reads_back(text: [u8], line: [u8]) {
   if text.size > 0 {
     end = text.find_or_end('\n')
     line_reads_back(text[end + 1..], line)
+  }
+}
+
+// A byte-order mark can't be made by joining two texts at an ASCII character.
+pub proof fn order_mark_is_on_one_side(left: [u8], right: [u8]) {
+  claim if (left.last() else 0) < 128 or (right.first() else 0) < 128 {
+    (left + right).contains(byte_order_mark)
+      == (left.contains(byte_order_mark) or right.contains(byte_order_mark))
   }
 }

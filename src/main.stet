@@ -9,11 +9,11 @@ import io
 import shlex
 import system
 import ./commands
-import ./connections { Table }
+import ./connections { Table, are_the_same }
 import ./editing
 import ./editor
 import ./fingerprint { Fingerprint }
-import ./lines
+import ./lines { byte_order_mark }
 import ./table_text
 import ./worksheet { Worksheet, is_blank }
 
@@ -44,7 +44,7 @@ claim before io.write_stdout(printed) {
     and last editor.open returned saved
     and Worksheet(saved).accepted is some(wanted)
     and any io.read_text(_) returned exported {
-      table_text.parse(exported.trim_prefix(worksheet.byte_order_mark)) returns current
+      table_text.parse(exported.trim_prefix(byte_order_mark)) returns current
         and printed == commands.script(commands.plan(current, wanted))
     }
 }
@@ -57,10 +57,10 @@ claim before io.save_new(_, _) { is_table_unchanged() }
 spec fn is_table_unchanged() -> Bool {
   (last is_stream returned true or after editor.open returned _ { io.read_text returned _ })
     and last io.read_text returned latest
-    and table_text.parse(latest.trim_prefix(worksheet.byte_order_mark)) returns now
+    and table_text.parse(latest.trim_prefix(byte_order_mark)) returns now
     and every io.read_text(_) returned exported {
-      table_text.parse(exported.trim_prefix(worksheet.byte_order_mark)) returns earlier
-        and now.has_same_connections(earlier)
+      table_text.parse(exported.trim_prefix(byte_order_mark)) returns earlier
+        and are_the_same(now, earlier)
     }
 }
 
@@ -77,7 +77,7 @@ claim before editor.open(shown, origin) {
 // no commands. `run` has the same claim for a draft.
 claim before editor.open(_, origin) {
   last io.read_text returned exported
-    and table_text.parse(exported.trim_prefix(worksheet.byte_order_mark)) returns current
+    and table_text.parse(exported.trim_prefix(byte_order_mark)) returns current
     and origin == Fingerprint(current)
 }
 
@@ -157,7 +157,7 @@ fn parse_current(text: Str, name: Str) -> Table {
   }
 
   check_line_breaks(text, name)
-  table_text.parse(text.trim_prefix(worksheet.byte_order_mark)) catch rejected {
+  table_text.parse(text.trim_prefix(byte_order_mark)) catch rejected {
     var message = "{name} can't be a node's current table, so correct that file first"
     for error in rejected.errors {
       message.add("\n{name}:{error.line_number}: {error.problem.message()}")

@@ -3,13 +3,13 @@
 part proofs/table_text
 
 import ./connections { Connection, Number, Slot, Table, is_consistent, share_a_slot, takes }
-import ./lines { has_no_break }
+import ./lines { byte_order_mark, has_no_break }
 import ./marks { marker }
 import ./table_format {
   connection_on, connections_on, has_no_fault, is_at_fault, is_malformed, slot_named,
 }
 
-pub type Word = Text where not it.has('\n') and not it.has('\r')
+pub type Word = Text where not it.bytes.any(byte => byte.is_space())
 
 pub type Problem =
   | not_two_slots
@@ -21,7 +21,9 @@ pub type Problem =
   | hidden_connection
 
 pub fn Problem.message(self) -> Text {
-  claim has_no_break(result)
+  // So that a mark which is left as it was written is never at fault.
+  claim has_no_break(result), not marks.has_two_slots(result)
+  claim if result.bytes.contains(byte_order_mark) { quotes_order_mark(self) }
 
   match self {
     :not_two_slots => marks.expected_two_slots
@@ -53,6 +55,11 @@ pub fn parse(text: [u8], first_line_number: Size = 1) -> Table {
     are_errors_of(text.line_list(), first_line_number, reported)
   }
 
+  // An error only quotes a byte-order mark if there's one to quote.
+  claim if fails Rejected { errors: reported } and has_no_order_mark(text.line_list()) {
+    every error in reported { not quotes_order_mark(error.problem) }
+  }
+
   spec lines = text.line_list()
   var entries = List<Entry>(), errors = List<LineError>()
   for index, line in text.lines() {
@@ -61,6 +68,10 @@ pub fn parse(text: [u8], first_line_number: Size = 1) -> Table {
     invariant every error in errors {
       0 <= error.line_number - first_line_number < index
         and is_malformed(lines[error.line_number - first_line_number])
+    }
+
+    invariant if has_no_order_mark(lines) {
+      every error in errors { not quotes_order_mark(error.problem) }
     }
 
     invariant every at in 0..index {
@@ -93,6 +104,7 @@ pub fn parse(text: [u8], first_line_number: Size = 1) -> Table {
 fn parse_line(line: [u8]) -> Connection? {
   claim fails == is_malformed(line)
   claim if succeeds { result == connection_on(line) }
+  claim if fails Problem(problem) and quotes_order_mark(problem) { line.contains(byte_order_mark) }
 
   // In a file whose lines end with CR alone, the first comment would hide all the connections.
   if line.trim_end().has('\r') { fail Problem.stray_carriage_return }
@@ -118,6 +130,7 @@ fn parse_slot(word: Str) -> Slot? {
 // Every line that shares a slot is reported, since any of them might be the one to change. Each
 // names only one other line, so that the report can't grow with the square of the table.
 fn double_assignments(entries: [Entry]) -> List<LineError> {
+  claim every error in result { error.problem is :double_assigned(_, _) }
   claim every error in result {
     any entry in entries {
       entry.line_number == error.line_number and is_shared(entries, entry)
@@ -183,4 +196,12 @@ pub spec fn are_errors_of(lines: [List<u8>], first_line_number: Int, errors: [Li
     and every at in 0..lines.size {
       if is_at_fault(lines, at) { has_error(errors, first_line_number + at) }
     }
+}
+
+pub spec fn quotes_order_mark(problem: Problem) -> Bool {
+  problem is :not_a_slot(word) and word.bytes.contains(byte_order_mark)
+}
+
+spec fn has_no_order_mark(lines: [List<u8>]) -> Bool {
+  every line in lines { not line.contains(byte_order_mark) }
 }

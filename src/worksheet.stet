@@ -6,15 +6,18 @@ part proofs/worksheet
 
 import ./connections { Table }
 import ./fingerprint { Fingerprint }
-import ./lines { add_line, has_no_break, is_one_line, is_whole, unicode_breaks_to_lf }
-import ./marks { find_mark, mark_size, marker }
+import ./lines {
+  add_line, byte_order_mark, has_no_break, is_one_line, is_whole, unicode_breaks_to_lf,
+}
+import ./marks {
+  find_mark, first_mark, has_hidden_slots, has_two_slots, is_ascii_without_slash, is_mark_at,
+  mark_size, marker,
+}
 import ./table_format { connections_on, has_no_fault, is_at_fault }
-import ./table_text { LineError, are_errors_of, has_error }
+import ./table_text { LineError, are_errors_of, has_error, quotes_order_mark }
 
 const gap = "  "
 const error_mark = "{gap}{marker} ERROR: "
-
-pub const byte_order_mark = "\u{feff}"
 
 const instructions: List<Text> = [
   "Write one connection on each line, as two slots: CARD/TIMESLOT CARD/TIMESLOT",
@@ -38,13 +41,14 @@ pub type Worksheet {
     accepted.connections == connections_on(@typed.line_list())
   }
   claim are_errors_of(@typed.line_list(), first_line_number, @errors)
+  claim every error in @errors { not quotes_order_mark(error.problem) }
   claim is_whole(@typed), every line in @typed.line_list() { is_plain(line) }
 
 // Checks a table's text, or a worksheet that has come back from the editor.
 pub fn Worksheet.new(text: [u8]) -> Worksheet {
   // The tool's text is dropped, and nothing else is. This leaves out a text with a byte-order mark,
-  // or a CR that's behind a marker or ends what was typed, unless it's in a CR LF. Those are
-  // tested.
+  // a connection behind the first mark that's dropped, or a CR that's behind that mark or ends what
+  // was typed, unless it's in a CR LF. Those are tested.
   claim if is_ordinary(text.line_list()) {
     result.typed.line_list() == typed_lines(text.line_list())
   }
@@ -92,23 +96,40 @@ pub fn Worksheet.marked_text(self, origin: Fingerprint) -> List<u8> {
 
 pub spec fn is_shown_as(typed: [u8], is_marked: Bool, shown: [u8]) -> Bool {
   if is_marked {
-    shown.starts_with(typed + error_mark) and has_no_break(shown[typed.size..])
+    shown.starts_with(typed + error_mark) and is_harmless(shown[typed.size + gap.size..])
   } else {
     shown == typed
   }
 }
 
-pub spec fn is_header_line(line: [u8]) -> Bool { line.starts_with(marker) and has_no_break(line) }
+pub spec fn is_header_line(line: [u8]) -> Bool { line.starts_with(marker) and is_harmless(line) }
+
+// Whether all of the text is dropped if it begins with a marker.
+pub spec fn is_harmless(text: [u8]) -> Bool {
+  has_no_break(text) and not has_two_slots(text) and not text.contains(byte_order_mark)
+}
 
 fn with_mark(line: [u8], errors: [LineError]) -> List<u8> {
+  proved require every error in errors { not quotes_order_mark(error.problem) }
   claim is_shown_as(line, true, result)
 
-  var marked = concat([line, error_mark])
+  var messages = List<u8>()
   for at, error in errors {
-    if at > 0 { marked.extend("; ") }
-    marked.extend(error.problem.message())
+    invariant is_harmless(messages), if at == 0 { messages.is_empty() }
+
+    message = error.problem.message()
+    proof messages_stay_harmless(messages, message)
+    if at > 0 { messages.extend("; ") }
+    messages.extend(message)
   }
 
+  marked = concat([line, error_mark, messages])
+  prove marked[line.size + gap.size..] == error_mark.bytes[gap.size..] + messages
+  proof lines.order_mark_is_on_one_side(error_mark.bytes[gap.size..], messages)
+  proof marks.words_in_front_add_no_slots(
+    marked[line.size + gap.size..],
+    error_mark.size - gap.size,
+  )
   marked
 }
 
@@ -117,10 +138,14 @@ fn Worksheet.header(self, origin: Fingerprint) -> List<u8> {
   claim every line in result.line_list() { is_header_line(line) }
 
   var text = List<u8>()
-  add_line(edit text, concat(["{marker} {@status()}{gap}", origin.record()]))
+  first = concat(["{marker} {@status()}{gap}", origin.record()])
+  proof plain_words_are_harmless(first)
+  add_line(edit text, first)
   for at, line in instructions {
     invariant is_whole(text), text.line_list().size == at + 1
+    invariant every done in text.line_list() { is_header_line(done) }
 
+    proof plain_words_are_harmless("{marker} {line}")
     add_line(edit text, "{marker} {line}")
   }
 
@@ -128,10 +153,11 @@ fn Worksheet.header(self, origin: Fingerprint) -> List<u8> {
 }
 
 fn Worksheet.status(self) -> Text {
-  claim has_no_break(result)
+  claim has_no_break(result), is_ascii_without_slash(result)
 
   first = @errors.first() else return "Edit the node's cross-connect table."
   count = @errors.size.with_noun("error", "errors")
+  prove is_ascii_without_slash(count), is_ascii_without_slash("{first.line_number}")
   "NOT ACCEPTED: {count}, starting on line {first.line_number}. To give up, quit with no change."
 }
 
@@ -189,6 +215,7 @@ fn typed_on(line: [u8]) -> List<u8>? {
   }
 
   if line.contains(marker) and kept.trim().is_empty() { return none }
+  proof marks.no_mark_before_returns(kept, kept.trim_end_chars("\r").size)
   kept.truncate(kept.trim_end_chars("\r").size)
   kept
 }
@@ -199,22 +226,29 @@ fn cut_marks(line: [u8]) -> List<u8> {
   claim if not line.has('\n') { not result.has('\n') }
   claim if is_ordinary_line(line) { result == before_mark(line) }
   claim if has_digit_after_return(line) { has_digit_after_return(result) }
-  claim if line.contains(marker) { result.size < line.size } else { result == line }
+  claim if first_mark(line, 0) is not none { result.size < line.size } else { result == line }
 
   var kept = List<u8>(), rest = line
   while find_mark(rest) is some(start) {
     invariant (kept.is_empty() and rest == line)
-      or (line.contains(marker) and kept.size + rest.size < line.size)
+      or (first_mark(line, 0) is not none and kept.size + rest.size < line.size)
     invariant if is_ordinary_line(line) {
-      (kept.is_empty() and rest == line) or (kept == before_mark(line) and rest.is_empty())
+      (kept.is_empty() and rest == line)
+        or (kept == before_mark(line)
+          and is_harmless(rest)
+          and (rest.is_empty() or rest.starts_with(marker)))
     }
 
     (before, mark) = (rest[..start], rest[start..])
+    proof marks.slots_are_on_one_side(mark, mark_size(mark))
+    proof marks.harmless_mark_is_found(rest)
+    proof lines.order_mark_is_on_one_side(mark[..mark_size(mark)], mark[mark_size(mark)..])
     typed = before.strip_suffix(gap) else before.strip_suffix("\r") else before
     kept.extend(typed)
     rest = mark[mark_size(mark)..]
   }
 
+  proof marks.harmless_mark_is_found(rest)
   kept.extend(rest)
 
   // The header leaves one CR behind, so that the line is an error, but doesn't add one each round.
@@ -224,11 +258,11 @@ fn cut_marks(line: [u8]) -> List<u8> {
 
 // Whether a line has nothing that the tool would drop.
 pub spec fn is_plain(line: [u8]) -> Bool {
-  is_one_line(line) and not line.contains(marker) and not line.contains(byte_order_mark)
+  is_one_line(line) and first_mark(line, 0) is none and not line.contains(byte_order_mark)
 }
 
 pub spec fn before_mark(line: [u8]) -> [u8] {
-  start = line.find_bytes(marker) else return line
+  start = first_mark(line, 0) else return line
   line[..start].strip_suffix(gap) else line[..start]
 }
 
@@ -237,7 +271,9 @@ pub spec fn is_all_mark(line: [u8]) -> Bool {
 }
 
 pub spec fn is_ordinary_line(line: [u8]) -> Bool {
-  is_plain(before_mark(line)) and not line[before_mark(line).size..].has('\r')
+  not line.contains(byte_order_mark)
+    and is_plain(before_mark(line))
+    and if first_mark(line, 0) is some(start) { is_harmless(line[start..]) }
 }
 
 pub spec fn is_ordinary(lines: [List<u8>]) -> Bool {

@@ -17,6 +17,7 @@ proof fn shown_lines_read_back(typed: [List<u8>], shown: [List<u8>], count: Int)
   if count > 0 {
     shown_lines_read_back(typed, shown, count - 1)
     last = count - 1
+    if last < header_size { header_line_reads_back(shown[last]) }
 
     // A mark would be dropped along with a blank line, but a blank line is never at fault.
     if last >= header_size and is_at_fault(typed, last - header_size) {
@@ -32,8 +33,32 @@ proof fn marked_line_reads_back(typed: [u8], shown: [u8]) {
   claim is_ordinary_line(shown), before_mark(shown) == typed
 
   start = typed.size + gap.size
-  prove appears_at(shown, marker, start)
-  prove every at in 0..start { not appears_at(shown, marker, at) }
+  marks.harmless_mark_is_found(shown[start..])
+  marks.mark_is_same_in_suffix(shown, start)
+  lines.order_mark_is_on_one_side(typed, gap)
+  lines.order_mark_is_on_one_side(typed + gap, shown[start..])
+  prove shown == typed + gap + shown[start..]
+  prove every at in 0..start { not is_mark_at(shown, at) } by {
+    marks.gap_keeps_connection_hidden(typed, shown, at)
+  }
+}
+
+proof fn header_line_reads_back(shown: [u8]) {
+  require is_header_line(shown)
+
+  claim is_ordinary_line(shown), is_all_mark(shown)
+
+  marks.harmless_mark_is_found(shown)
+}
+
+proof fn messages_stay_harmless(earlier: [u8], message: [u8]) {
+  claim if is_harmless(earlier) and is_harmless(message) { is_harmless(earlier + "; " + message) }
+
+  marks.slots_are_on_one_side(earlier + "; " + message, earlier.size)
+  marks.words_in_front_add_no_slots("; " + message, 2)
+  lines.order_mark_is_on_one_side(earlier, "; ")
+  lines.order_mark_is_on_one_side(earlier + "; ", message)
+  prove (earlier + "; " + message)[earlier.size..] == "; " + message
 }
 
 proof fn digit_outlasts_order_marks(line: [u8]) {
@@ -46,4 +71,12 @@ proof fn digit_outlasts_order_marks(line: [u8]) {
   if line.find_bytes(byte_order_mark) is some(start) {
     digit_outlasts_order_marks(line[start + byte_order_mark.size..])
   }
+}
+
+proof fn plain_words_are_harmless(text: [u8]) {
+  require has_no_break(text)
+  require is_ascii_without_slash(text)
+    or every byte in text { byte < 128 and not '0' <= byte <= '9' }
+
+  claim is_harmless(text)
 }

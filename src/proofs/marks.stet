@@ -1,0 +1,104 @@
+// Lemmas on how `has_two_slots` and `is_mark_at` carry over between a text and its parts.
+part of marks
+
+// No pair of slots runs across such a byte, and nor does the example.
+pub spec fn is_boundary(text: [u8], at: Int) -> Bool {
+  at == text.size or (0 <= at < text.size and text[at] is '#' | ';' | '\r')
+}
+
+pub spec fn has_no_digit(text: [u8]) -> Bool {
+  every byte in text { not digits.has(byte) }
+}
+
+proof fn slots_in_suffix(text: [u8], low: Int, slash: Int) {
+  require 0 <= low < slash < text.size
+
+  claim if has_two_slots_at(text, slash) { has_two_slots_at(text[low..], slash - low) }
+  claim if is_boundary(text, low) and has_two_slots_at(text[low..], slash - low) {
+    has_two_slots_at(text, slash)
+  }
+
+  prove text[low..][slash - low..] == text[slash..]
+}
+
+pub proof fn slots_are_on_one_side(text: [u8], at: Int) {
+  require is_boundary(text, at)
+
+  claim has_two_slots(text) == (has_two_slots(text[..at]) or has_two_slots(text[at..]))
+
+  prove every slash in 0..at {
+    has_two_slots_at(text, slash) == has_two_slots_at(text[..at], slash)
+  }
+
+  prove every slash in at + 1..text.size {
+    if has_two_slots_at(text, slash) { has_two_slots_at(text[at..], slash - at) }
+  } by {
+    slots_in_suffix(text, at, slash)
+  }
+
+  prove every slash in 1..text.size - at {
+    if has_two_slots_at(text[at..], slash) { has_two_slots_at(text, at + slash) }
+  } by {
+    slots_in_suffix(text, at, at + slash)
+  }
+}
+
+pub proof fn words_in_front_add_no_slots(text: [u8], low: Int) {
+  require 0 <= low <= text.size, has_no_digit(text[..low])
+
+  claim if has_two_slots(text) { has_two_slots(text[low..]) }
+
+  prove every slash in low + 1..text.size {
+    if has_two_slots_at(text, slash) { has_two_slots_at(text[low..], slash - low) }
+  } by {
+    slots_in_suffix(text, low, slash)
+  }
+}
+
+pub proof fn spaces_change_nothing(text: [u8]) {
+  claim has_two_slots(text + "  ") == has_two_slots(text)
+}
+
+pub proof fn harmless_mark_is_found(text: [u8]) {
+  claim if text.starts_with(marker) and not has_two_slots(text) { first_mark(text, 0) == 0 }
+
+  if text.starts_with(marker) { slots_are_on_one_side(text, mark_end(text, 0)) }
+}
+
+pub proof fn mark_is_same_in_suffix(line: [u8], start: Int) {
+  require 0 <= start < line.size
+
+  claim mark_end(line, start) == start + mark_end(line[start..], 0)
+  claim is_mark_at(line, start) == is_mark_at(line[start..], 0)
+}
+
+pub proof fn no_mark_before_returns(line: [u8], size: Int) {
+  require 0 <= size <= line.size,
+    size == line.size or line[size] == '\r',
+    first_mark(line, 0) is none
+
+  claim first_mark(line[..size], 0) is none
+
+  prove every at in 0..size { mark_end(line[..size], at) == mark_end(line, at) }
+  prove every at in 0..size { is_mark_at(line[..size], at) == is_mark_at(line, at) }
+}
+
+// A mark that hides a connection still does once the tool has put another after it.
+pub proof fn gap_keeps_connection_hidden(typed: [u8], shown: [u8], start: Int) {
+  require shown.starts_with(typed + "  " + marker), 0 <= start < typed.size + 2
+
+  claim if is_mark_at(shown, start) { is_mark_at(typed, start) }
+
+  if is_mark_at(shown, start) {
+    prove appears_at(typed, marker, start), appears_at(shown, marker, typed.size + 2)
+    end = mark_end(typed, start)
+    if end < typed.size {
+      prove mark_end(shown, start) == end
+      prove shown[start..end] == typed[start..end]
+    } else {
+      prove mark_end(shown, start) == end + 2
+      prove shown[start..end + 2] == typed[start..end] + "  "
+      spaces_change_nothing(typed[start..end])
+    }
+  }
+}

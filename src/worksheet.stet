@@ -56,9 +56,12 @@ pub fn Worksheet.new(text: [u8]) -> Worksheet {
   // No mark can hide a connection that follows a CR alone, so the table isn't accepted without it.
   claim if any line in text.line_list() { has_digit_after_return(line) } { result.accepted is none }
 
+  // Nor can one hide a connection that's behind it on its line.
+  claim if any line in text.line_list() { is_joined(line) } { result.accepted is none }
+
   typed = without_marks(text)
   prove every at, line in typed.line_list() {
-    if has_digit_after_return(line) { is_at_fault(typed.line_list(), at) }
+    if has_digit_after_return(line) or is_joined(line) { is_at_fault(typed.line_list(), at) }
   }
 
   accepted = table_text.parse(typed, first_line_number) catch rejected {
@@ -178,6 +181,10 @@ fn without_marks(text: [u8]) -> List<u8> {
     any line in result.line_list() { has_digit_after_return(line) }
   }
 
+  claim if any line in text.line_list() { is_joined(line) } {
+    any line in result.line_list() { is_joined(line) }
+  }
+
   var typed = List<u8>()
   for line in text.lines() {
     if typed_on(line) is some(kept) { add_line(edit typed, kept) }
@@ -194,6 +201,7 @@ fn typed_on(line: [u8]) -> List<u8>? {
   claim terminates
   claim if result is some(typed) { is_plain(typed) }
   claim if has_digit_after_return(line) { result is some(typed) and has_digit_after_return(typed) }
+  claim if is_joined(line) { result is some(typed) and is_joined(typed) }
   claim if is_ordinary_line(line) {
     if is_all_mark(line) { result is none } else { result == before_mark(line) }
   }
@@ -204,6 +212,7 @@ fn typed_on(line: [u8]) -> List<u8>? {
     decreases kept.size
     invariant not kept.has('\n')
     invariant if has_digit_after_return(line) { has_digit_after_return(kept) }
+    invariant if is_joined(line) { is_joined(kept) }
     invariant if is_ordinary_line(line) { kept == line or kept == before_mark(line) }
 
     proof digit_outlasts_order_marks(kept)
@@ -226,6 +235,7 @@ fn cut_marks(line: [u8]) -> List<u8> {
   claim if not line.has('\n') { not result.has('\n') }
   claim if is_ordinary_line(line) { result == before_mark(line) }
   claim if has_digit_after_return(line) { has_digit_after_return(result) }
+  claim if is_joined(line) { is_joined(result) }
   claim if first_mark(line, 0) is not none { result.size < line.size } else { result == line }
 
   var kept = List<u8>(), rest = line
@@ -239,11 +249,14 @@ fn cut_marks(line: [u8]) -> List<u8> {
           and (rest.is_empty() or rest.starts_with(marker)))
     }
 
+    invariant if is_joined(line) { is_joined(kept + rest) }
+
     (before, mark) = (rest[..start], rest[start..])
     proof marks.slots_are_on_one_side(mark, mark_size(mark))
     proof marks.harmless_mark_is_found(rest)
     proof lines.order_mark_is_on_one_side(mark[..mark_size(mark)], mark[mark_size(mark)..])
     typed = before.strip_suffix(gap) else before.strip_suffix("\r") else before
+    proof if is_joined(line) { connection_outlasts_cut(kept, rest, start, typed) }
     kept.extend(typed)
     rest = mark[mark_size(mark)..]
   }
@@ -282,6 +295,11 @@ pub spec fn is_ordinary(lines: [List<u8>]) -> Bool {
 
 pub spec fn has_digit_after_return(line: [u8]) -> Bool {
   any at in 1..line.size { line[at - 1] == '\r' and '0' <= line[at] <= '9' }
+}
+
+// Whether a connection is behind a marker, on a line with no CR or byte-order mark.
+pub spec fn is_joined(line: [u8]) -> Bool {
+  has_hidden_slots(line) and not line.has('\r') and not line.contains(byte_order_mark)
 }
 
 // The lines without their marks, leaving out those that only have a mark.

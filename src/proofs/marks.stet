@@ -102,3 +102,47 @@ pub proof fn gap_keeps_connection_hidden(typed: [u8], shown: [u8], start: Int) {
     }
   }
 }
+
+pub proof fn hidden_slots_are_on_one_side(left: [u8], right: [u8]) {
+  require right.size == 0 or right.starts_with(marker)
+
+  claim has_hidden_slots(left + right) == (has_hidden_slots(left) or has_two_slots(right))
+
+  if left.find_bytes(marker) is some(start) {
+    first_marker_stays_first(left, right)
+    prove (left + right)[start..][..left.size - start] == left[start..]
+    prove (left + right)[start..][left.size - start..] == right
+    slots_are_on_one_side((left + right)[start..], left.size - start)
+  } else if right.size > 0 {
+    prove appears_at(left + right, marker, left.size)
+    prove (left + right).find_bytes(marker) == left.size
+    prove (left + right)[left.size..] == right
+  }
+}
+
+pub proof fn spaces_hide_nothing(line: [u8]) {
+  claim has_hidden_slots(line + "  ") == has_hidden_slots(line)
+
+  prove every at in 0..line.size + 2 {
+    appears_at(line + "  ", marker, at) == appears_at(line, marker, at)
+  }
+
+  first_marker_stays_first(line, "  ")
+
+  if line.find_bytes(marker) is some(start) {
+    prove (line + "  ")[start..] == line[start..] + "  "
+    spaces_change_nothing(line[start..])
+  }
+}
+
+proof fn first_marker_stays_first(left: [u8], right: [u8]) {
+  claim if left.find_bytes(marker) is some(start) { (left + right).find_bytes(marker) == start }
+
+  if left.find_bytes(marker) is some(start) {
+    prove every at in 0..start + 1 {
+      appears_at(left + right, marker, at) == appears_at(left, marker, at)
+    }
+
+    prove appears_at(left + right, marker, start)
+  }
+}

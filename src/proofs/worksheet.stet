@@ -80,3 +80,26 @@ proof fn plain_words_are_harmless(text: [u8]) {
 
   claim is_harmless(text)
 }
+
+proof fn connection_outlasts_cut(kept: [u8], rest: [u8], start: Int, typed: [u8]) {
+  require is_joined(kept + rest), is_mark_at(rest, start)
+  require rest[..start] == typed or rest[..start] == typed + gap
+
+  claim is_joined(kept + typed + rest[marks.mark_end(rest, start)..])
+
+  end = marks.mark_end(rest, start)
+  prove not rest.has('\r')
+  prove kept + rest == (kept + rest[..start]) + rest[start..]
+  prove rest[start..][..end - start] == rest[start..end],
+    rest[start..][end - start..] == rest[end..]
+  marks.hidden_slots_are_on_one_side(kept + rest[..start], rest[start..])
+  marks.slots_are_on_one_side(rest[start..], end - start)
+  marks.spaces_hide_nothing(kept + typed)
+  prove if rest[..start] != typed { kept + rest[..start] == (kept + typed) + gap }
+  marks.hidden_slots_are_on_one_side(kept + typed, rest[end..])
+
+  lines.order_mark_is_on_one_side(kept + rest[..start], rest[start..])
+  lines.order_mark_is_on_one_side(rest[start..end], rest[end..])
+  lines.order_mark_is_on_one_side(kept + typed, gap)
+  lines.order_mark_is_on_one_side(kept + typed, rest[end..])
+}

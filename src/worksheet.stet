@@ -13,7 +13,7 @@ import ./marks {
   find_mark, first_mark, has_hidden_slots, has_two_slots, is_ascii_without_slash, is_mark_at,
   mark_size, marker,
 }
-import ./table_format { connections_on, has_no_fault, is_at_fault }
+import ./table_format { connection_on, connections_on, has_no_fault, is_at_fault }
 import ./table_text { LineError, are_errors_of, has_error, quotes_order_mark }
 
 const gap = "  "
@@ -315,4 +315,17 @@ pub proof fn reopening_changes_nothing(sheet: Worksheet, origin: Fingerprint) {
 
   shown = sheet.marked_text(origin).line_list()
   shown_lines_read_back(sheet.typed.line_list(), shown, shown.size)
+}
+
+// However a connection is written, joining its line onto one that has a marker stops the table from
+// being accepted. The exception is a mark that's been cut off just where its example was.
+pub proof fn joining_never_disconnects(text: [u8], before: [u8], joined: [u8]) {
+  require text.line_list().has(before + joined), before.contains(marker)
+  require connection_on(joined) is not none
+  require has_no_break(before + joined), not (before + joined).contains(byte_order_mark)
+  require not before.ends_with("as in"), not before.ends_with("as in ")
+
+  claim Worksheet(text).accepted is none
+
+  joined_connection_is_found(before, joined)
 }

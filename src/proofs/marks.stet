@@ -146,3 +146,42 @@ proof fn first_marker_stays_first(left: [u8], right: [u8]) {
     prove appears_at(left + right, marker, start)
   }
 }
+
+pub spec fn is_slot_word(word: [u8], slash: Int) -> Bool {
+  0 < slash < word.size - 1 and every at in 0..word.size {
+    if at == slash { word[at] == '/' } else { digits.has(word[at]) }
+  }
+}
+
+// The first two words of `joined` run from `start` to `from`, and from `to` to `end`.
+pub proof fn two_words_are_found(
+  before: [u8],
+  joined: [u8],
+  start: Int,
+  from: Int,
+  to: Int,
+  end: Int,
+) {
+  require before.contains(marker), not before.ends_with("as in"), not before.ends_with("as in ")
+  require 0 <= start < from < to < end <= joined.size
+  require every at in 0..start { spaces.has(joined[at]) }
+  require every at in from..to { spaces.has(joined[at]) }
+  require is_slot_word(joined[start..from], joined[start..from].find_or_end('/'))
+  require is_slot_word(joined[to..end], joined[to..end].find_or_end('/'))
+
+  claim has_hidden_slots(before + joined)
+
+  first = start + joined[start..from].find_or_end('/')
+  second = to + joined[to..end].find_or_end('/')
+  prove every at in start..from { joined[at] == joined[start..from][at - start] }
+  prove every at in to..end { joined[at] == joined[to..end][at - to] }
+  prove is_laid_out(joined[first..], from - first, to - first, second - first)
+
+  line = before + joined
+  slash = before.size + first
+  prove line[slash..] == joined[first..]
+  prove not is_example_at(line, slash)
+  prove has_two_slots_at(line, slash)
+  first_marker_stays_first(before, joined)
+  if before.find_bytes(marker) is some(low) { slots_in_suffix(line, low, slash) }
+}

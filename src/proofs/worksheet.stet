@@ -103,3 +103,31 @@ proof fn connection_outlasts_cut(kept: [u8], rest: [u8], start: Int, typed: [u8]
   lines.order_mark_is_on_one_side(kept + typed, gap)
   lines.order_mark_is_on_one_side(kept + typed, rest[end..])
 }
+
+proof fn joined_connection_is_found(before: [u8], joined: [u8]) {
+  require before.contains(marker), connection_on(joined) is not none, has_no_break(joined)
+  require not before.ends_with("as in"), not before.ends_with("as in ")
+
+  claim has_hidden_slots(before + joined)
+
+  content = table_format.before_comment(joined)
+  start = content.word_start(0)
+  from = content.word_end(start + 1)
+  rest = content[from..]
+  next = rest.word_start(0)
+  end = rest.word_end(next + 1)
+  prove content.word_list() == [content[start..from]] + rest.word_list()
+  prove rest.word_list() == [rest[next..end]] + rest[end..].word_list()
+  prove content[start..from] == joined[start..from],
+    rest[next..end] == joined[from + next..from + end]
+  slot_has_digits(joined[start..from])
+  slot_has_digits(joined[from + next..from + end])
+  prove every at in from..from + next { joined[at] == rest[at - from] }
+  marks.two_words_are_found(before, joined, start, from, from + next, from + end)
+}
+
+proof fn slot_has_digits(word: [u8]) {
+  require table_format.slot_named(word) is not none
+
+  claim marks.is_slot_word(word, word.find_or_end('/'))
+}

@@ -127,8 +127,6 @@ fn with_mark(line: [u8], errors: [LineError]) -> List<u8> {
   }
 
   marked = concat([line, error_mark, messages])
-  prove marked[line.size + gap.size..] == error_mark.bytes[gap.size..] + messages
-  proof lines.order_mark_is_on_one_side(error_mark.bytes[gap.size..], messages)
   proof marks.words_in_front_add_no_slots(
     marked[line.size + gap.size..],
     error_mark.size - gap.size,
@@ -144,10 +142,7 @@ fn Worksheet.header(self, origin: Fingerprint) -> List<u8> {
   first = concat(["{marker} {@status()}{gap}", origin.record()])
   proof plain_words_are_harmless(first)
   add_line(edit text, first)
-  for at, line in instructions {
-    invariant is_whole(text), text.line_list().size == at + 1
-    invariant every done in text.line_list() { is_header_line(done) }
-
+  for line in instructions {
     proof plain_words_are_harmless("{marker} {line}")
     add_line(edit text, "{marker} {line}")
   }

@@ -10,17 +10,6 @@ pub spec fn has_no_digit(text: [u8]) -> Bool {
   every byte in text { not digits.has(byte) }
 }
 
-proof fn slots_in_suffix(text: [u8], low: Int, slash: Int) {
-  require 0 <= low < slash < text.size
-
-  claim if has_two_slots_at(text, slash) { has_two_slots_at(text[low..], slash - low) }
-  claim if is_boundary(text, low) and has_two_slots_at(text[low..], slash - low) {
-    has_two_slots_at(text, slash)
-  }
-
-  prove text[low..][slash - low..] == text[slash..]
-}
-
 pub proof fn slots_are_on_one_side(text: [u8], at: Int) {
   require is_boundary(text, at)
 
@@ -29,30 +18,12 @@ pub proof fn slots_are_on_one_side(text: [u8], at: Int) {
   prove every slash in 0..at {
     has_two_slots_at(text, slash) == has_two_slots_at(text[..at], slash)
   }
-
-  prove every slash in at + 1..text.size {
-    if has_two_slots_at(text, slash) { has_two_slots_at(text[at..], slash - at) }
-  } by {
-    slots_in_suffix(text, at, slash)
-  }
-
-  prove every slash in 1..text.size - at {
-    if has_two_slots_at(text[at..], slash) { has_two_slots_at(text, at + slash) }
-  } by {
-    slots_in_suffix(text, at, at + slash)
-  }
 }
 
 pub proof fn words_in_front_add_no_slots(text: [u8], low: Int) {
   require 0 <= low <= text.size, has_no_digit(text[..low])
 
   claim if has_two_slots(text) { has_two_slots(text[low..]) }
-
-  prove every slash in low + 1..text.size {
-    if has_two_slots_at(text, slash) { has_two_slots_at(text[low..], slash - low) }
-  } by {
-    slots_in_suffix(text, low, slash)
-  }
 }
 
 pub proof fn spaces_change_nothing(text: [u8]) {
@@ -80,7 +51,6 @@ pub proof fn no_mark_before_returns(line: [u8], size: Int) {
   claim first_mark(line[..size], 0) is none
 
   prove every at in 0..size { mark_end(line[..size], at) == mark_end(line, at) }
-  prove every at in 0..size { is_mark_at(line[..size], at) == is_mark_at(line, at) }
 }
 
 // A mark that hides a connection still does once the tool has put another after it.
@@ -94,10 +64,7 @@ pub proof fn gap_keeps_connection_hidden(typed: [u8], shown: [u8], start: Int) {
     end = mark_end(typed, start)
     if end < typed.size {
       prove mark_end(shown, start) == end
-      prove shown[start..end] == typed[start..end]
     } else {
-      prove mark_end(shown, start) == end + 2
-      prove shown[start..end + 2] == typed[start..end] + "  "
       spaces_change_nothing(typed[start..end])
     }
   }
@@ -110,13 +77,9 @@ pub proof fn hidden_slots_are_on_one_side(left: [u8], right: [u8]) {
 
   if left.find_bytes(marker) is some(start) {
     first_marker_stays_first(left, right)
-    prove (left + right)[start..][..left.size - start] == left[start..]
-    prove (left + right)[start..][left.size - start..] == right
     slots_are_on_one_side((left + right)[start..], left.size - start)
   } else if right.size > 0 {
     prove appears_at(left + right, marker, left.size)
-    prove (left + right).find_bytes(marker) == left.size
-    prove (left + right)[left.size..] == right
   }
 }
 
@@ -127,12 +90,7 @@ pub proof fn spaces_hide_nothing(line: [u8]) {
     appears_at(line + "  ", marker, at) == appears_at(line, marker, at)
   }
 
-  first_marker_stays_first(line, "  ")
-
-  if line.find_bytes(marker) is some(start) {
-    prove (line + "  ")[start..] == line[start..] + "  "
-    spaces_change_nothing(line[start..])
-  }
+  if line.find_bytes(marker) is some(start) { spaces_change_nothing(line[start..]) }
 }
 
 proof fn first_marker_stays_first(left: [u8], right: [u8]) {
@@ -142,8 +100,6 @@ proof fn first_marker_stays_first(left: [u8], right: [u8]) {
     prove every at in 0..start + 1 {
       appears_at(left + right, marker, at) == appears_at(left, marker, at)
     }
-
-    prove appears_at(left + right, marker, start)
   }
 }
 
@@ -173,15 +129,10 @@ pub proof fn two_words_are_found(
 
   first = start + joined[start..from].find_or_end('/')
   second = to + joined[to..end].find_or_end('/')
-  prove every at in start..from { joined[at] == joined[start..from][at - start] }
-  prove every at in to..end { joined[at] == joined[to..end][at - to] }
   prove is_laid_out(joined[first..], from - first, to - first, second - first)
 
   line = before + joined
   slash = before.size + first
   prove line[slash..] == joined[first..]
   prove not is_example_at(line, slash)
-  prove has_two_slots_at(line, slash)
-  first_marker_stays_first(before, joined)
-  if before.find_bytes(marker) is some(low) { slots_in_suffix(line, low, slash) }
 }

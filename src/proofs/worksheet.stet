@@ -36,8 +36,6 @@ proof fn marked_line_reads_back(typed: [u8], shown: [u8]) {
   marks.harmless_mark_is_found(shown[start..])
   marks.mark_is_same_in_suffix(shown, start)
   lines.order_mark_is_on_one_side(typed, gap)
-  lines.order_mark_is_on_one_side(typed + gap, shown[start..])
-  prove shown == typed + gap + shown[start..]
   prove every at in 0..start { not is_mark_at(shown, at) } by {
     marks.gap_keeps_connection_hidden(typed, shown, at)
   }
@@ -55,10 +53,6 @@ proof fn messages_stay_harmless(earlier: [u8], message: [u8]) {
   claim if is_harmless(earlier) and is_harmless(message) { is_harmless(earlier + "; " + message) }
 
   marks.slots_are_on_one_side(earlier + "; " + message, earlier.size)
-  marks.words_in_front_add_no_slots("; " + message, 2)
-  lines.order_mark_is_on_one_side(earlier, "; ")
-  lines.order_mark_is_on_one_side(earlier + "; ", message)
-  prove (earlier + "; " + message)[earlier.size..] == "; " + message
 }
 
 proof fn digit_outlasts_order_marks(line: [u8]) {
@@ -88,19 +82,13 @@ proof fn connection_outlasts_cut(kept: [u8], rest: [u8], start: Int, typed: [u8]
   claim is_joined(kept + typed + rest[marks.mark_end(rest, start)..])
 
   end = marks.mark_end(rest, start)
-  prove not rest.has('\r')
   prove kept + rest == (kept + rest[..start]) + rest[start..]
-  prove rest[start..][..end - start] == rest[start..end],
-    rest[start..][end - start..] == rest[end..]
   marks.hidden_slots_are_on_one_side(kept + rest[..start], rest[start..])
   marks.slots_are_on_one_side(rest[start..], end - start)
   marks.spaces_hide_nothing(kept + typed)
-  prove if rest[..start] != typed { kept + rest[..start] == (kept + typed) + gap }
-  marks.hidden_slots_are_on_one_side(kept + typed, rest[end..])
 
   lines.order_mark_is_on_one_side(kept + rest[..start], rest[start..])
   lines.order_mark_is_on_one_side(rest[start..end], rest[end..])
-  lines.order_mark_is_on_one_side(kept + typed, gap)
   lines.order_mark_is_on_one_side(kept + typed, rest[end..])
 }
 
@@ -117,12 +105,7 @@ proof fn joined_connection_is_found(before: [u8], joined: [u8]) {
   next = rest.word_start(0)
   end = rest.word_end(next + 1)
   prove content.word_list() == [content[start..from]] + rest.word_list()
-  prove rest.word_list() == [rest[next..end]] + rest[end..].word_list()
-  prove content[start..from] == joined[start..from],
-    rest[next..end] == joined[from + next..from + end]
   slot_has_digits(joined[start..from])
-  slot_has_digits(joined[from + next..from + end])
-  prove every at in from..from + next { joined[at] == rest[at - from] }
   marks.two_words_are_found(before, joined, start, from, from + next, from + end)
 }
 

@@ -1,21 +1,10 @@
 # Notes
 
 ## Open questions
-- **Which commands does the craft terminal take?** SPEC.md names no equipment, so the tool prints
-  `disconnect 1/3 2/7` and `connect 1/3 2/7`. A real node probably wants its own words, such as
-  TL1's.
-- **Where does the node's current table come from?** The tool doesn't talk to the node. It reads a
-  text file that the technician keeps, and trusts it to match the node.
-- **How are slots named, and which exist?** A slot is `CARD/TIMESLOT`, two whole numbers from 0 up.
-  The tool doesn't know which cards are fitted, or how many timeslots each has.
-- **Are there one-way connections?** All are taken to be two-way, so `1/3 2/7` and `2/7 1/3` are the
-  same connection. A slot can't be joined to itself, so a loopback can't be written.
-- **Should the table have to end with a line of the tool's?** A save or a draft that's cut short is
-  taken as whole, so all that's missing is disconnected. A last line would catch that, but a
-  script's table would have to have it.
-- **Should the tool ask before it acts on an editor that didn't wait?** One that returns at once,
-  such as `code` without `--wait`, counts as closed with no change. So a valid draft gets its
-  commands unseen. And a script that changes a faulty table on every save is reopened until Ctrl-C.
+- **Should a save that has an old draft's header be refused?** It is, since pasting in a whole draft
+  undoes later work just as resuming it would. The tool could drop that header like any other mark.
+- **Should a failed editor's file get its header back?** It's kept as the editor left it. So if I'd
+  deleted the header, that draft has no record of TABLE, and resumes whatever has changed since.
 
 ## Rules that always hold
 1. In a table that's accepted, no slot is in more than one connection.
@@ -65,7 +54,7 @@
   is refused if it has another table's anywhere in it. A save that has one, as when an old draft is
   pasted in, gives no commands (exit 1) and is kept as a draft.
 - A draft is a whole table, so one with no fingerprint undoes any change to TABLE since it was made.
-  That's so if the fingerprint is partly deleted, or the editor failed after I'd deleted the header.
+  A fingerprint that's partly deleted counts as none.
 - TABLE is read again once my table is accepted, even if I changed nothing. It isn't if it's a pipe,
   a socket or a terminal, or is named `/dev/stdin`, `/dev/fd/0` or `/proc/self/fd/0`. A file that
   has since been removed, or replaced by a pipe, has changed.

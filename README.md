@@ -36,17 +36,18 @@ two lines, it's an error until you move it or delete it. One behind a plain `#` 
 TABLE is never changed. `--save` writes the accepted table to a new file, so once the node has taken
 the commands, run `mv new.xc node.xc`.
 
-Once your table is accepted, TABLE is read again, unless it came from standard input or a pipe. If it
-has other connections by then, or would be refused, you get no commands and no `--save` file, and
+Once your table is accepted, TABLE is read again, unless it came from standard input or a pipe. If
+it has other connections by then, or would be refused, you get no commands and no `--save` file, and
 your edits are kept in a draft. Order, comments and how a connection is written don't count.
 
-To stop without commands, delete all your lines and save, with or without the header. Or quit without
-changing a table that has errors. If the table had been reopened, your edits are kept in a draft,
-which `--resume` opens again. If the editor dies while it saves, you also get its file. That may be
-cut short, so look it over.
+To stop without commands, delete all your lines and save, with or without the header. Or quit
+without changing a table that has errors. If the table had been reopened, your edits are kept in a
+draft, which `--resume` opens again. If the editor dies while it saves, you also get its file. That
+may be cut short, so look it over.
 
-The header records which connections TABLE had when the editing began. If it has others now,
-`--resume` refuses the draft. To use it anyway, bring it up to date and delete its header.
+The header has a fingerprint of the connections that TABLE had when the editing began. If TABLE has
+others now, `--resume` refuses the draft. To use it anyway, bring it up to date and delete its
+header.
 
 | Exit code | Meaning |
 |-|-|
@@ -55,10 +56,22 @@ The header records which connections TABLE had when the editing began. If it has
 | 2 | It couldn't start: a wrong option, no editor, or a file that's unreadable, blank, inconsistent, out of date or in the way. |
 | 3 | The new table couldn't be saved, or the commands couldn't all be printed. Don't paste any. |
 
+## Limits
+- The commands are always `disconnect` and `connect`. Nothing checks that your craft terminal takes
+  those words.
+- The tool doesn't talk to the node. It trusts TABLE to match it.
+- A slot is two whole numbers from 0 up. The tool doesn't know which cards are fitted, or how many
+  timeslots each has.
+- Connections are two-way, so `1/3 2/7` and `2/7 1/3` are the same. A loopback can't be written.
+- A save or a draft that's cut short is taken as whole, so all that's missing is disconnected.
+- An editor that returns at once, such as `code` without `--wait`, counts as closed with no change,
+  so a valid draft gets its commands unseen. A script that changes a faulty table on every save is
+  reopened until Ctrl-C.
+
 ## What's proved and what's tested
-A line is *at fault* if it isn't UTF-8, has a stray carriage return, has two slots behind `#>>`, is
-neither blank nor a comment nor a connection, or shares a slot with another line.
-src/table_format.stet says so exactly.
+A line is *at fault* if it isn't UTF-8, has a stray carriage return, has two slots behind `#>>`
+other than a mark's own example, is neither blank nor a comment nor a connection, or shares a slot
+with another line. src/table_format.stet says so exactly.
 
 These are proved, for every text that isn't first refused as blank, as UTF-16 or for its Unicode
 line breaks:
@@ -67,10 +80,13 @@ line breaks:
 - The editor is reopened only if what it saved has errors. Each line that's at fault then has a mark
   after it, and no other line has.
 - Closing a reopened table with no change gives back every byte of your lines, even if they aren't
-  UTF-8.
+  UTF-8. So none of the tool's own marks is ever at fault.
 - Reading a save drops the tool's `#>>` text with its indent, and the CR of a CR LF, and nothing
-  else. That's only tested if the save has a byte-order mark, or another CR that's behind `#>>` or
-  ends what you typed.
+  else. That's only tested if the save has a byte-order mark, a connection further along a line than
+  a mark that's dropped, or another CR that's behind `#>>` or ends what you typed.
+- A save or a draft isn't accepted if a connection's line is joined on behind `#>>`, however the
+  connection is written. That's only tested if the line has a CR or a byte-order mark, and it leaves
+  out a mark that you've cut off at `as in`, where `1/3 2/7` would pass for its example.
 - A save isn't accepted if a digit follows a CR alone, so the header can't hide connections that
   way.
 - Apart from `--help`, all that the tool prints on standard output is the commands from TABLE's
@@ -78,6 +94,11 @@ line breaks:
   any `--save` has worked, and `--save` writes just your lines.
 - The editor first shows TABLE, or the draft that `--resume` names. A blank save, draft or TABLE is
   never taken for a table.
+- There are no commands and no `--save` file unless TABLE was read again after the editor last
+  closed, and had the same connections as at the start. That leaves out a TABLE that's taken for a
+  pipe or standard input.
+- A draft or a save gets no commands if it's found to have another table's fingerprint. Writing,
+  finding and comparing fingerprints are only tested.
 - The printed text reads back as those commands, one on each line.
 - Applying the commands to the old table gives exactly the new one.
 - Each connect finds both of its slots free, and each disconnect finds its connection there.
@@ -86,15 +107,16 @@ line breaks:
   you didn't change is still up.
 
 The proofs are about runs that don't crash or run out of memory. They stop at the editor's file and
-at standard output, and the node in them is a model. Nothing checks that TABLE matches the real
-node, that the editor's file is whole, or that the craft terminal takes these words.
+at standard output, and the node in them is a model. TABLE isn't locked, so a change to it after
+the second reading isn't noticed.
 
 These are only tested:
 - Choosing and running the editor, that its file is private, and that it uses the terminal and
   prints nothing among the commands.
 - That an accepted table goes on to get its commands, and the exit codes.
 - Giving up, and that your edits are kept in a draft.
-- Telling which files are blank, in UTF-16 or have Unicode line breaks.
+- Telling which files are blank, in UTF-16 or have Unicode line breaks, and whether TABLE is a pipe
+  or standard input.
 - The words of each error, and which other line it names.
 - That TABLE's own text, closed with no change, has the same connections as TABLE.
 - That the disconnects come first, the order among them and among the connects, and which slot a
@@ -106,4 +128,4 @@ One test pastes the printed text into a separate model of the node for generated
 edits 200,000 connections.
 
 These are checked at run time: the limits in package.stet, on which files the tool may use, and that
-a word quoted in an error has no line break. The editor isn't bound by the limits.
+a word quoted in an error has no white space. The editor isn't bound by the limits.

@@ -1,10 +1,7 @@
 # Notes
 
 ## Open questions
-- **Should a save that has an old draft's header be refused?** It is, since pasting in a whole draft
-  undoes later work just as resuming it would. The tool could drop that header like any other mark.
-- **Should a failed editor's file get its header back?** It's kept as the editor left it. So if I'd
-  deleted the header, that draft has no record of TABLE, and resumes whatever has changed since.
+None.
 
 ## Rules that always hold
 1. In a table that's accepted, no slot is in more than one connection.
@@ -17,6 +14,9 @@
 8. I get no commands from a blank save, draft or TABLE.
 9. I get no commands once the TABLE file has other connections than those that my edits are known to
    have started from.
+10. With a card list, no connect names a slot that isn't listed.
+11. A card list never forces me to change a connection that the node already has.
+12. A timeslot is shown as free if, and only if, it's listed and no connection on my lines takes it.
 
 ## Other rules
 - All the disconnects come first, in the old table's order, and then the connects, in the new one's.
@@ -54,10 +54,19 @@
   is refused if it has another table's anywhere in it. A save that has one, as when an old draft is
   pasted in, gives no commands (exit 1) and is kept as a draft.
 - A draft is a whole table, so one with no fingerprint undoes any change to TABLE since it was made.
-  A fingerprint that's partly deleted counts as none.
+  A fingerprint that's partly deleted counts as none. A failed editor's file is kept as it was left,
+  so it has none if I'd deleted the header.
 - TABLE is read again once my table is accepted, even if I changed nothing. It isn't if it's a pipe,
   a socket or a terminal, or is named `/dev/stdin`, `/dev/fd/0` or `/proc/self/fd/0`. A file that
   has since been removed, or replaced by a pipe, has changed.
 - Standard output has only commands. The editor reads its keys from the terminal and draws there,
   whatever is redirected, so TABLE can be `/dev/stdin`. With no terminal at all, it reads standard
   input and prints on standard error. In a background job it reads standard input too.
+- A line of CARDS that's malformed is reported for that, and shares a card with no other line until
+  it's mended. A line that shares cards gets one error, which names one card and one other line.
+- In CARDS, a line that isn't UTF-8, or has a Unicode line break or a stray carriage return, is an
+  error with its place like any other. `#>>` there is a plain comment, whatever follows it.
+- A mark gives the slots that aren't listed first, the lower one first, and then the clashes.
+- The count of connections that are "not listed" comes as soon as my table is accepted, even if I
+  changed nothing, or TABLE then turns out to have changed.
+- A draft may have the marks and free lines that I last saw. They're dropped when it's resumed.

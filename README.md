@@ -81,9 +81,9 @@ line breaks:
   after it, and no other line has.
 - Closing a reopened table with no change gives back every byte of your lines, even if they aren't
   UTF-8. So none of the tool's own marks is ever at fault.
-- Reading a save drops the tool's `#>>` text with its indent, and the CR of a CR LF, and nothing
-  else. That's only tested if the save has a byte-order mark, a connection further along a line than
-  a mark that's dropped, or another CR that's behind `#>>` or ends what you typed.
+- Reading a save drops the tool's `#>>` text with its indent, byte-order marks and the CR of a CR LF,
+  and nothing else. That's only tested if the save has a connection further along a line than a mark
+  that's dropped, or another CR that's behind `#>>` or ends what you typed.
 - A save or a draft isn't accepted if a connection's line is joined on behind `#>>`, however the
   connection is written. That's only tested if the line has a CR or a byte-order mark, and it leaves
   out a mark that you've cut off at `as in`, where `1/3 2/7` would pass for its example.

@@ -46,9 +46,9 @@ pub type Worksheet {
 
 // Checks a table's text, or a worksheet that has come back from the editor.
 pub fn Worksheet.new(text: [u8]) -> Worksheet {
-  // The tool's text is dropped, and nothing else is. This leaves out a text with a byte-order mark,
-  // a connection behind the first mark that's dropped, or a CR that's behind that mark or ends what
-  // was typed, unless it's in a CR LF. Those are tested.
+  // The tool's text and byte-order marks are dropped, and nothing else is. This leaves out a text
+  // with a connection behind the first mark that's dropped, or a CR that's behind that mark or ends
+  // what was typed, unless it's in a CR LF. Those are tested.
   claim if is_ordinary(text.line_list()) {
     result.typed.line_list() == typed_lines(text.line_list())
   }
@@ -198,7 +198,7 @@ fn typed_on(line: [u8]) -> List<u8>? {
   claim if has_digit_after_return(line) { result is some(typed) and has_digit_after_return(typed) }
   claim if is_joined(line) { result is some(typed) and is_joined(typed) }
   claim if is_ordinary_line(line) {
-    if is_all_mark(line) { result is none } else { result == before_mark(line) }
+    if is_all_mark(line) { result is none } else { result == typed_part(line) }
   }
 
   // Byte-order marks go first, since one can stand between the halves of a marker or a connection.
@@ -208,7 +208,9 @@ fn typed_on(line: [u8]) -> List<u8>? {
     invariant not kept.has('\n')
     invariant if has_digit_after_return(line) { has_digit_after_return(kept) }
     invariant if is_joined(line) { is_joined(kept) }
-    invariant if is_ordinary_line(line) { kept == line or kept == before_mark(line) }
+    invariant if is_ordinary_line(line) {
+      without_order_marks(kept) == without_order_marks(line) or kept == typed_part(line)
+    }
 
     proof digit_outlasts_order_marks(kept)
     kept = if kept.contains(byte_order_mark) {
@@ -228,7 +230,7 @@ fn typed_on(line: [u8]) -> List<u8>? {
 // in `on line 51/3 2/3`. Its line is then an error.
 fn cut_marks(line: [u8]) -> List<u8> {
   claim if not line.has('\n') { not result.has('\n') }
-  claim if is_ordinary_line(line) { result == before_mark(line) }
+  claim if needs_one_cut(line) { result == before_mark(line) }
   claim if has_digit_after_return(line) { has_digit_after_return(result) }
   claim if is_joined(line) { is_joined(result) }
   claim if first_mark(line, 0) is not none { result.size < line.size } else { result == line }
@@ -237,7 +239,7 @@ fn cut_marks(line: [u8]) -> List<u8> {
   while find_mark(rest) is some(start) {
     invariant (kept.is_empty() and rest == line)
       or (first_mark(line, 0) is not none and kept.size + rest.size < line.size)
-    invariant if is_ordinary_line(line) {
+    invariant if needs_one_cut(line) {
       (kept.is_empty() and rest == line)
         or (kept == before_mark(line)
           and is_harmless(rest)
@@ -274,11 +276,24 @@ pub spec fn before_mark(line: [u8]) -> [u8] {
   line[..start].strip_suffix(gap) else line[..start]
 }
 
-pub spec fn is_all_mark(line: [u8]) -> Bool {
-  line.contains(marker) and before_mark(line).trim().size == 0
+// A byte-order mark can stand between the bytes of another, so one pass may not be enough.
+pub spec fn without_order_marks(line: [u8]) -> [u8] {
+  decreases line.size
+
+  if not line.contains(byte_order_mark) { return line }
+  without_order_marks(line.replace(byte_order_mark, ""))
 }
 
-pub spec fn is_ordinary_line(line: [u8]) -> Bool {
+pub spec fn typed_part(line: [u8]) -> [u8] { before_mark(without_order_marks(line)) }
+
+pub spec fn is_all_mark(line: [u8]) -> Bool {
+  line.contains(marker) and typed_part(line).trim().size == 0
+}
+
+pub spec fn is_ordinary_line(line: [u8]) -> Bool { needs_one_cut(without_order_marks(line)) }
+
+// Whether all that the tool would drop is from the line's first mark to its end.
+pub spec fn needs_one_cut(line: [u8]) -> Bool {
   not line.contains(byte_order_mark)
     and is_plain(before_mark(line))
     and if first_mark(line, 0) is some(start) { is_harmless(line[start..]) }
@@ -301,7 +316,7 @@ pub spec fn is_joined(line: [u8]) -> Bool {
 pub spec fn typed_lines(lines: [List<u8>]) -> [List<u8>] {
   last = lines.last() else return []
   earlier = typed_lines(lines[..lines.size - 1])
-  if is_all_mark(last) { earlier } else { earlier + [before_mark(last)] }
+  if is_all_mark(last) { earlier } else { earlier + [typed_part(last)] }
 }
 
 // Whatever was typed, a worksheet that's closed with no change has just the same bytes.
@@ -310,6 +325,18 @@ pub proof fn reopening_changes_nothing(sheet: Worksheet, origin: Fingerprint) {
 
   shown = sheet.marked_text(origin).line_list()
   shown_lines_read_back(sheet.typed.line_list(), shown, shown.size)
+}
+
+// Byte-order marks behind a marker cost nothing that was typed, if the mark hides no connection.
+pub proof fn order_marks_go_with_their_mark(typed: [u8], behind: [u8]) {
+  require is_plain(typed), is_harmless(marker + without_order_marks(behind))
+
+  spec line = typed + gap + marker + behind
+  claim is_ordinary_line(line), typed_part(line) == typed
+
+  lines.order_mark_is_on_one_side(typed, gap + marker)
+  front_keeps_its_bytes(typed + gap + marker, behind)
+  marked_line_reads_back(typed, without_order_marks(line))
 }
 
 // However a connection is written, joining its line onto one that has a marker stops the table from

@@ -95,7 +95,12 @@ fn typed_parts(text: Str) -> List<Text> {
   parts.map(part => "{part.cut_text("#>>").0.trim()}").filter(part => not part.is_empty())
 }
 
-// The claim on Worksheet.new leaves these texts out.
+test "a byte-order mark behind #>> goes with its mark, unless it splits a hidden connection" {
+  expect Worksheet("1/1 2/1  #>> a\u{feff}b\n#>>\u{feff}\n").typed == "1/1 2/1\n"
+  expect Worksheet("1/1 2/1  #>> 1/2 \u{feff}2/2\n").typed == "1/1 2/1  #>> 1/2 2/2\n"
+}
+
+// The claim on Worksheet.new leaves some of these texts out.
 test "among marks and carriage returns, nothing typed is lost or hidden" (pieces: List<OddPiece>) {
   text = pieces.map(piece => piece.text).join("")
   sheet = Worksheet(text)

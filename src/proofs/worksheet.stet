@@ -28,9 +28,10 @@ proof fn shown_lines_read_back(typed: [List<u8>], shown: [List<u8>], count: Int)
 }
 
 proof fn marked_line_reads_back(typed: [u8], shown: [u8]) {
-  require is_plain(typed), is_shown_as(typed, true, shown)
+  require is_plain(typed), shown.starts_with(typed + gap + marker)
+  require is_harmless(shown[typed.size + gap.size..])
 
-  claim is_ordinary_line(shown), before_mark(shown) == typed
+  claim needs_one_cut(shown), before_mark(shown) == typed
 
   start = typed.size + gap.size
   marks.harmless_mark_is_found(shown[start..])
@@ -64,6 +65,26 @@ proof fn digit_outlasts_order_marks(line: [u8]) {
 
   if line.find_bytes(byte_order_mark) is some(start) {
     digit_outlasts_order_marks(line[start + byte_order_mark.size..])
+  }
+}
+
+proof fn front_keeps_its_bytes(front: [u8], rest: [u8]) {
+  require not front.contains(byte_order_mark), front.ends_with(marker)
+  decreases rest.size
+
+  claim without_order_marks(front + rest) == front + without_order_marks(rest)
+
+  lines.order_mark_is_on_one_side(front, rest)
+  if rest.find_bytes(byte_order_mark) is some(start) {
+    prove every at in 0..front.size { not appears_at(front + rest, byte_order_mark, at) }
+    prove every at in 0..rest.size {
+      appears_at(front + rest, byte_order_mark, front.size + at)
+        == appears_at(rest, byte_order_mark, at)
+    }
+
+    prove (front + rest).find_bytes(byte_order_mark) == front.size + start
+    prove (front + rest).replace(byte_order_mark, "") == front + rest.replace(byte_order_mark, "")
+    front_keeps_its_bytes(front, rest.replace(byte_order_mark, ""))
   }
 }
 

@@ -1,6 +1,6 @@
 // Which slots a node has.
-import ./connections { Number, Slot }
-import ./numbers { NumberSet, Range }
+import ./connections { Connection, Slot }
+import ./numbers { NumberSet, Range, covers, is_in }
 
 // Consecutively numbered cards, each with the same timeslots.
 pub data Group { cards: Range, timeslots: NumberSet }
@@ -27,4 +27,36 @@ pub fn CardList.missing(self, slot: Slot) -> Missing? {
   group = @groups.get(at) else return :card
   if slot.card < group.cards.first { return :card }
   if group.timeslots.has(slot.timeslot) { none } else { :timeslot }
+}
+
+// What a node has. Its card list may be out of date, so its connections needn't be listed.
+pub data Inventory { cards: CardList, connections: Set<Connection> }
+
+// The slots that stop a connection from being made, the lower one first.
+pub fn Inventory.missing_for(self, connection: Connection) -> List<(Slot, Missing)> {
+  var found = List<(Slot, Missing)>()
+  for slot in [connection.low, connection.high] {
+    if @cards.missing(slot) is some(part) and not @connections.has(connection) {
+      found.push((slot, part))
+    }
+  }
+
+  found
+}
+
+pub spec fn is_in_groups(groups: [Group], slot: Slot) -> Bool {
+  any group in groups {
+    covers(group.cards, slot.card) and is_in(group.timeslots.ranges, slot.timeslot)
+  }
+}
+
+pub spec fn are_both_listed(cards: CardList, connection: Connection) -> Bool {
+  is_in_groups(cards.groups, connection.low) and is_in_groups(cards.groups, connection.high)
+}
+
+// Whether a connection is new to the node, and takes a slot that isn't listed.
+pub spec fn is_ruled_out(connection: Connection, inventory: Inventory?) -> Bool {
+  inventory is some(node)
+    and not node.connections.has(connection)
+    and not are_both_listed(node.cards, connection)
 }

@@ -32,3 +32,9 @@ pub fn NumberSet.has(self, number: Number) -> Bool {
   at = @ranges.partition_point(range => range.last < number)
   @ranges.get(at) is some(range) and range.first <= number
 }
+
+pub spec fn covers(range: Range, number: Int) -> Bool { range.first <= number <= range.last }
+
+pub spec fn is_in(ranges: [Range], number: Int) -> Bool {
+  any range in ranges { covers(range, number) }
+}

@@ -1,4 +1,5 @@
 // What the lines of a table mean. Only claims use this, and table_text.stet is proved against it.
+import ./cards { Inventory, is_ruled_out }
 import ./connections { Connection, Slot, share_a_slot }
 import ./marks { has_hidden_slots }
 
@@ -37,14 +38,16 @@ pub spec fn clash(line: [u8], other: [u8]) -> Bool {
   connection_on(line) is some(a) and connection_on(other) is some(b) and share_a_slot(a, b)
 }
 
-pub spec fn is_at_fault(lines: [List<u8>], at: Int) -> Bool {
+// With no inventory, there's no card list to check against.
+pub spec fn is_at_fault(lines: [List<u8>], at: Int, inventory: Inventory?) -> Bool {
   0 <= at < lines.size
     and (is_malformed(lines[at])
+      or (connection_on(lines[at]) is some(connection) and is_ruled_out(connection, inventory))
       or any other in 0..lines.size { other != at and clash(lines[at], lines[other]) })
 }
 
-pub spec fn has_no_fault(lines: [List<u8>]) -> Bool {
-  every at in 0..lines.size { not is_at_fault(lines, at) }
+pub spec fn has_no_fault(lines: [List<u8>], inventory: Inventory?) -> Bool {
+  every at in 0..lines.size { not is_at_fault(lines, at, inventory) }
 }
 
 // The connections on the lines, in order.

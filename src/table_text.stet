@@ -2,6 +2,7 @@
 // The text is bytes, so that a line which isn't UTF-8 is an error like any other.
 part proofs/table_text
 
+import ./cards { Inventory, Missing }
 import ./connections { Connection, Number, Slot, Table, is_consistent, share_a_slot, takes }
 import ./lines { byte_order_mark, has_no_break }
 import ./marks { marker }
@@ -16,6 +17,7 @@ pub type Problem =
   | not_a_slot(Word)
   | joined_to_itself(Slot)
   | double_assigned(Slot, other_line: Int)
+  | not_listed(Slot, Missing)
   | stray_carriage_return
   | not_utf8
   | hidden_connection
@@ -30,6 +32,8 @@ pub fn Problem.message(self) -> Text {
     :not_a_slot(word) => "\"{word}\" isn't a slot: write CARD/TIMESLOT, as in 1/3"
     :joined_to_itself(slot) => "slot {slot} is joined to itself"
     :double_assigned(slot, other_line) => "slot {slot} is also used on line {other_line}"
+    :not_listed(slot, :card) => "slot {slot}: no such card"
+    :not_listed(slot, :timeslot) => "slot {slot}: no such timeslot"
     :stray_carriage_return => "there's a carriage return in the middle of this line"
     :not_utf8 => "this line isn't UTF-8: save the file as UTF-8"
     :hidden_connection =>
@@ -45,14 +49,14 @@ pub data Rejected { errors: List<LineError> }
 data Entry { line_number: Int, connection: Connection }
 
 // Errors count the lines from `first_line_number`, for a text that's shown below a header.
-pub fn parse(text: [u8], first_line_number: Size = 1) -> Table {
+pub fn parse(text: [u8], first_line_number: Size = 1, inventory: Inventory? = none) -> Table {
   // A table is accepted just if no line is at fault, and then it has just its lines' connections.
-  claim succeeds == has_no_fault(text.line_list())
+  claim succeeds == has_no_fault(text.line_list(), inventory)
   claim if succeeds { result.connections == connections_on(text.line_list()) }
 
   // Otherwise every line that's at fault has an error, and no other line does.
   claim if fails Rejected { errors: reported } {
-    are_errors_of(text.line_list(), first_line_number, reported)
+    are_errors_of(text.line_list(), first_line_number, inventory, reported)
   }
 
   // An error only quotes a byte-order mark if there's one to quote.
@@ -86,6 +90,8 @@ pub fn parse(text: [u8], first_line_number: Size = 1) -> Table {
 
     if parsed is some(connection) { entries.push(Entry { line_number, connection }) }
   }
+
+  if inventory is some(node) { errors.append(unlisted_slots(entries, node)) }
 
   proof consistent_if_no_clash(lines, first_line_number, entries)
   if errors.is_empty() and Table.of(entries.map(entry => entry.connection)) is some(accepted) {
@@ -125,6 +131,17 @@ fn parse_slot(word: Str) -> Slot? {
 
   (card, some(timeslot)) = word.cut('/') else return none
   Slot { card: try card.parse_digits(10), timeslot: try timeslot.parse_digits(10) }
+}
+
+fn unlisted_slots(entries: [Entry], inventory: Inventory) -> List<LineError> {
+  var errors = List<LineError>()
+  for entry in entries {
+    for (slot, part) in inventory.missing_for(entry.connection) {
+      errors.push(LineError { line_number: entry.line_number, problem: :not_listed(slot, part) })
+    }
+  }
+
+  errors
 }
 
 // Every line that shares a slot is reported, since any of them might be the one to change. Each
@@ -191,10 +208,17 @@ pub spec fn has_error(errors: [LineError], line_number: Int) -> Bool {
   any error in errors { error.line_number == line_number }
 }
 
-pub spec fn are_errors_of(lines: [List<u8>], first_line_number: Int, errors: [LineError]) -> Bool {
-  (every error in errors { is_at_fault(lines, error.line_number - first_line_number) })
+pub spec fn are_errors_of(
+  lines: [List<u8>],
+  first_line_number: Int,
+  inventory: Inventory?,
+  errors: [LineError],
+) -> Bool {
+  (every error in errors {
+    is_at_fault(lines, error.line_number - first_line_number, inventory)
+  })
     and every at in 0..lines.size {
-      if is_at_fault(lines, at) { has_error(errors, first_line_number + at) }
+      if is_at_fault(lines, at, inventory) { has_error(errors, first_line_number + at) }
     }
 }
 

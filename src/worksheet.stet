@@ -4,6 +4,7 @@
 // number from one round to the next, and an error can name another line by the editor's number.
 part proofs/worksheet
 
+import ./cards { Inventory }
 import ./connections { Table }
 import ./fingerprint { Fingerprint }
 import ./lines {
@@ -33,19 +34,21 @@ const first_line_number = header_size + 1
 pub type Worksheet {
   pub readonly typed: List<u8>,  // The technician's lines, each ended by LF. They may not be UTF-8.
   pub readonly accepted: Table?,
+  // What the lines are checked against, if there's a card list.
+  pub readonly inventory: Inventory?,
   errors: List<LineError>,
 }
   // It's accepted just if no line is at fault, and then has just the connections that were typed.
-  claim (@accepted is not none) == has_no_fault(@typed.line_list())
+  claim (@accepted is not none) == has_no_fault(@typed.line_list(), @inventory)
   claim if @accepted is some(accepted) {
     accepted.connections == connections_on(@typed.line_list())
   }
-  claim are_errors_of(@typed.line_list(), first_line_number, @errors)
+  claim are_errors_of(@typed.line_list(), first_line_number, @inventory, @errors)
   claim every error in @errors { not quotes_order_mark(error.problem) }
   claim is_whole(@typed), every line in @typed.line_list() { is_plain(line) }
 
 // Checks a table's text, or a worksheet that has come back from the editor.
-pub fn Worksheet.new(text: [u8]) -> Worksheet {
+pub fn Worksheet.new(text: [u8], inventory: Inventory? = none) -> Worksheet {
   // The tool's text and byte-order marks are dropped, and nothing else is. This leaves out a text
   // with a connection behind the first mark that's dropped, or a CR that's behind that mark or ends
   // what was typed, unless it's in a CR LF. Those are tested.
@@ -61,21 +64,27 @@ pub fn Worksheet.new(text: [u8]) -> Worksheet {
 
   typed = without_marks(text)
   prove every at, line in typed.line_list() {
-    if has_digit_after_return(line) or is_joined(line) { is_at_fault(typed.line_list(), at) }
+    if has_digit_after_return(line) or is_joined(line) {
+      is_at_fault(typed.line_list(), at, inventory)
+    }
   }
 
-  accepted = table_text.parse(typed, first_line_number) catch rejected {
-    return Worksheet { typed, accepted: none, errors: rejected.errors }
+  accepted = table_text.parse(typed, first_line_number, inventory) catch rejected {
+    return Worksheet { typed, accepted: none, inventory, errors: rejected.errors }
   }
 
-  Worksheet { typed, accepted, errors: [] }
+  Worksheet { typed, accepted, inventory, errors: [] }
 }
 
 pub fn Worksheet.marked_text(self, origin: Fingerprint) -> List<u8> {
   // Below the header, each line that's at fault has a mark after it, and the rest are as typed.
   claim result.line_list().size == header_size + @typed.line_list().size
   claim every at, line in @typed.line_list() {
-    is_shown_as(line, is_at_fault(@typed.line_list(), at), result.line_list()[header_size + at])
+    is_shown_as(
+      line,
+      is_at_fault(@typed.line_list(), at, @inventory),
+      result.line_list()[header_size + at],
+    )
   }
 
   claim every at in 0..header_size { is_header_line(result.line_list()[at]) }
@@ -321,10 +330,10 @@ pub spec fn typed_lines(lines: [List<u8>]) -> [List<u8>] {
 
 // Whatever was typed, a worksheet that's closed with no change has just the same bytes.
 pub proof fn reopening_changes_nothing(sheet: Worksheet, origin: Fingerprint) {
-  claim Worksheet(sheet.marked_text(origin)).typed == sheet.typed
+  claim Worksheet(sheet.marked_text(origin), sheet.inventory).typed == sheet.typed
 
   shown = sheet.marked_text(origin).line_list()
-  shown_lines_read_back(sheet.typed.line_list(), shown, shown.size)
+  shown_lines_read_back(sheet.typed.line_list(), sheet.inventory, shown, shown.size)
 }
 
 // Byte-order marks behind a marker cost nothing that was typed, if the mark hides no connection.
@@ -341,13 +350,18 @@ pub proof fn order_marks_go_with_their_mark(typed: [u8], behind: [u8]) {
 
 // However a connection is written, joining its line onto one that has a marker stops the table from
 // being accepted. The exception is a mark that's been cut off just where its example was.
-pub proof fn joining_never_disconnects(text: [u8], before: [u8], joined: [u8]) {
+pub proof fn joining_never_disconnects(
+  text: [u8],
+  before: [u8],
+  joined: [u8],
+  inventory: Inventory?,
+) {
   require text.line_list().has(before + joined), before.contains(marker)
   require connection_on(joined) is not none
   require has_no_break(before + joined), not (before + joined).contains(byte_order_mark)
   require not before.ends_with("as in"), not before.ends_with("as in ")
 
-  claim Worksheet(text).accepted is none
+  claim Worksheet(text, inventory).accepted is none
 
   joined_connection_is_found(before, joined)
 }

@@ -1,3 +1,5 @@
+import ./card_text
+
 fn origin() -> Fingerprint { Fingerprint(table_text.parse("# no circuits")) }
 
 test "a consistent table is shown as it was typed, below the header" {
@@ -180,4 +182,35 @@ test "a connection that's joined onto any of the tool's text is marked, and kept
   moved = Worksheet(concat([before, "\n{kept}  #>> ERROR: ", after]))
   expect moved.typed.lines().has(kept.bytes)
   expect moved.errors.size == Worksheet(shown).errors.size
+}
+
+// A node with these connections, and E1 cards 1 and 2.
+fn e1_node(current: Str) -> Inventory {
+  Inventory {
+    cards: card_text.parse("1-2 1-15,17-31"),
+    connections: Set.of(table_text.parse(current).connections),
+  }
+}
+
+// The lines that have an error mark, as they're shown.
+fn marked_lines(sheet: Worksheet) -> List<Text> {
+  shown = sheet.marked_text(origin()).utf8_lossy()
+  shown.lines().filter(line => line.contains("ERROR")).map(line => "{line}")
+}
+
+test "each slot that isn't listed is marked, and its line still clashes" {
+  expect marked_lines(Worksheet("1/1 2/1\n9/1 2/1\n2/44 1/16\n", e1_node(""))) == [
+    "1/1 2/1  #>> ERROR: slot 2/1 is also used on line 6",
+    "9/1 2/1  #>> ERROR: slot 9/1: no such card; slot 2/1 is also used on line 5",
+    "2/44 1/16  #>> ERROR: slot 1/16: no such timeslot; slot 2/44: no such timeslot",
+  ]
+}
+
+test "a connection that the node has can stay or go, but both ends are checked if one changes" {
+  node = e1_node("1/16 9/1\n9/2 9/3")
+  expect Worksheet("09/1\t1/016  # old card\n", node).accepted is not none
+  expect marked_lines(Worksheet("1/4 9/1\n", node))
+    == ["1/4 9/1  #>> ERROR: slot 9/1: no such card"]
+  expect marked_lines(Worksheet("9/2 9/3\n9/3 9/2\n", node))
+    .all(line => line.contains("also used") and not line.contains("no such"))
 }

@@ -32,7 +32,7 @@ proof fn consistent_if_no_clash(lines: [List<u8>], first_line_number: Int, entri
   require are_entries_of(lines, lines.size, first_line_number, entries)
 
   claim every entry in entries {
-    is_shared(entries, entry) == is_at_fault(lines, entry.line_number - first_line_number)
+    is_shared(entries, entry) == is_at_fault(lines, entry.line_number - first_line_number, none)
   }
 
   claim is_consistent(entries.map(entry => entry.connection))

@@ -1,12 +1,17 @@
 // Lemmas for the proofs of worksheet.stet.
 part of worksheet
 
-proof fn shown_lines_read_back(typed: [List<u8>], shown: [List<u8>], count: Int) {
+proof fn shown_lines_read_back(
+  typed: [List<u8>],
+  inventory: Inventory?,
+  shown: [List<u8>],
+  count: Int,
+) {
   require 0 <= count <= shown.size, shown.size == header_size + typed.size
   require every line in typed { is_plain(line) }
   require every at in 0..header_size { is_header_line(shown[at]) }
   require every at, line in typed {
-    is_shown_as(line, is_at_fault(typed, at), shown[header_size + at])
+    is_shown_as(line, is_at_fault(typed, at, inventory), shown[header_size + at])
   }
 
   decreases count
@@ -15,12 +20,12 @@ proof fn shown_lines_read_back(typed: [List<u8>], shown: [List<u8>], count: Int)
   claim typed_lines(shown[..count]) == typed[..max(count - header_size, 0)]
 
   if count > 0 {
-    shown_lines_read_back(typed, shown, count - 1)
+    shown_lines_read_back(typed, inventory, shown, count - 1)
     last = count - 1
     if last < header_size { header_line_reads_back(shown[last]) }
 
     // A mark would be dropped along with a blank line, but a blank line is never at fault.
-    if last >= header_size and is_at_fault(typed, last - header_size) {
+    if last >= header_size and is_at_fault(typed, last - header_size, inventory) {
       table_format.blank_line_is_spare(typed[last - header_size])
       marked_line_reads_back(typed[last - header_size], shown[last])
     }

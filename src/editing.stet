@@ -15,7 +15,9 @@ pub fn edit_until_consistent(
 ) -> Table {
   claim if succeeds { sheet.accepted == result }
   claim if succeeds {
-    last editor.open returned saved and not is_blank(saved) and sheet == Worksheet(saved)
+    last editor.open returned saved
+      and not is_blank(saved)
+      and identical(sheet, Worksheet(saved, (old sheet).inventory))
   }
 
   claim if succeeds {
@@ -23,14 +25,17 @@ pub fn edit_until_consistent(
   }
 
   loop {
+    invariant identical(sheet.inventory, (old sheet).inventory)
     invariant if last editor.open returned saved {
-      not is_blank(saved) and sheet == Worksheet(saved) and sheet.accepted is none
+      not is_blank(saved)
+        and identical(sheet, Worksheet(saved, sheet.inventory))
+        and sheet.accepted is none
     }
 
     edited = editor.open(sheet.marked_text(origin), origin, command)
     if is_blank(edited) { fail Stopped.canceled }
 
-    revised = Worksheet(edited)
+    revised = Worksheet(edited, sheet.inventory)
     is_unchanged = revised.typed == sheet.typed
     sheet = revised
     if sheet.accepted is some(accepted) { return accepted }

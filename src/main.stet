@@ -1,4 +1,4 @@
-// xconnect TABLE [--save NEW] [--resume DRAFT] [--editor COMMAND]
+// xconnect TABLE [--cards CARDS] [--save NEW] [--resume DRAFT] [--editor COMMAND]
 //
 // Standard output gets nothing but commands, so that all of it can be pasted.
 must be proved
@@ -8,6 +8,8 @@ import exec
 import io
 import shlex
 import system
+import ./card_text
+import ./cards { CardList, Inventory }
 import ./commands
 import ./connections { Table, are_the_same }
 import ./editing
@@ -20,13 +22,18 @@ import ./worksheet { Worksheet, is_blank }
 // Opens a node's cross-connect table in your editor, and prints the commands for your changes.
 data Options {
   current: cli.File,        // the node's current table, which is never changed
+  cards: cli.File?,         // check new connections against this list of cards and timeslots
   save: cli.File?,          // also write the accepted table to this new file
   resume: cli.File?,        // start the editor with this draft in place of TABLE
   editor: editor.Command?,  // use this editor in place of VISUAL and EDITOR
 }
 
 Options is cli.Cli {
-  current as "TABLE", save as "--save NEW", resume as "--resume DRAFT", editor as "--editor COMMAND"
+  current as "TABLE",
+  cards as "--cards CARDS",
+  save as "--save NEW",
+  resume as "--resume DRAFT",
+  editor as "--editor COMMAND"
 }
 
 table Exit     | code: u8 {
@@ -42,7 +49,8 @@ type Failure { exit: Exit, message: Text, drafts: List<Path> = [] }
 claim before io.write_stdout(printed) {
   not io.write_stdout called
     and last editor.open returned saved
-    and Worksheet(saved).accepted is some(wanted)
+    and last read_inventory returned inventory
+    and Worksheet(saved, inventory).accepted is some(wanted)
     and any io.read_text(_) returned exported {
       table_text.parse(exported.trim_prefix(byte_order_mark)) returns current
         and printed == commands.script(commands.plan(current, wanted))
@@ -69,7 +77,9 @@ claim never uses Stdout except [io.write_stdout, cli.read, cli.report]  // These
 // The editor is reopened with what it last saved, and only if that has errors.
 claim before editor.open(shown, origin) {
   if last editor.open returned saved {
-    Worksheet(saved).accepted is none and shown == Worksheet(saved).marked_text(origin)
+    last read_inventory returned inventory
+      and Worksheet(saved, inventory).accepted is none
+      and shown == Worksheet(saved, inventory).marked_text(origin)
   }
 }
 
@@ -100,8 +110,9 @@ claim before io.write_stdout(_) {
 // --save writes what was typed, once it's accepted. Apart from that, only temporary files change.
 claim before io.save_new(_, text) {
   last editor.open returned saved
-    and Worksheet(saved).accepted is not none
-    and text == Worksheet(saved).typed
+    and last read_inventory returned inventory
+    and Worksheet(saved, inventory).accepted is not none
+    and text == Worksheet(saved, inventory).typed
 }
 
 claim never uses files except [files.read, io.save_new, editor.open, editor.save_temporary]
@@ -126,7 +137,7 @@ fn check_line_breaks(text: [u8], name: Str) {
 }
 
 // A draft has whatever the editor saved, so it may not be UTF-8.
-fn read_draft(path: Path, origin: Fingerprint, table_name: Str) -> Worksheet {
+fn read_draft(path: Path, origin: Fingerprint, table_name: Str) -> List<u8> {
   text = io.read(path) catch e { fail unusable(e) }
   if is_blank(text) {
     message = "{path.display()} is blank, so it has no edits to resume"
@@ -146,7 +157,7 @@ fn read_draft(path: Path, origin: Fingerprint, table_name: Str) -> Worksheet {
     fail Failure { exit: :cannot_start, message }
   }
 
-  Worksheet(text)
+  text
 }
 
 // The technician can't mend this table in the editor, since the commands have to start from it.
@@ -165,6 +176,31 @@ fn parse_current(text: Str, name: Str) -> Table {
 
     fail Failure { exit: :cannot_start, message }
   }
+}
+
+fn parse_cards(text: [u8], name: Str) -> CardList {
+  list = card_text.parse(text) catch rejected {
+    var message = "{name} can't be a card list, so correct that file first"
+    for error in rejected.errors {
+      message.add("\n{name}:{error.line_number}: {error.problem.message()}")
+    }
+
+    fail Failure { exit: :cannot_start, message }
+  }
+
+  if list.groups.is_empty() {
+    message = "{name}: it lists no card. Write a line such as \"1-2 1-15,17-31\""
+    fail Failure { exit: :cannot_start, message }
+  }
+
+  list
+}
+
+// Returns none without --cards. CARDS is read as bytes, so that a line which isn't UTF-8 is named.
+fn read_inventory(cards_file: cli.File?, current: Table) -> Inventory? {
+  file = try cards_file
+  text = io.read(file.path()) catch e { fail unusable(e) }
+  Inventory { cards: parse_cards(text, file.text()), connections: Set.of(current.connections) }
 }
 
 fn not_accepted(reason: Str, draft: Path? = none) -> Failure {
@@ -273,7 +309,9 @@ fn run(options: Options) {
   claim before is_stream(path) { path == options.current.path() }
   claim before editor.open(shown, origin) {
     if options.resume is none and not editor.open called {
-      last io.read_text returned exported and shown == Worksheet(exported).marked_text(origin)
+      last io.read_text returned exported
+        and last read_inventory returned inventory
+        and shown == Worksheet(exported, inventory).marked_text(origin)
     }
   }
 
@@ -283,7 +321,8 @@ fn run(options: Options) {
       last io.read(path: draft.path()) returned text
         and not is_blank(text)
         and origin.agrees_with(text)
-        and shown == Worksheet(text).marked_text(origin)
+        and last read_inventory returned inventory
+        and shown == Worksheet(text, inventory).marked_text(origin)
     }
   }
 
@@ -297,11 +336,12 @@ fn run(options: Options) {
   current = parse_current(exported, options.current.text())
   if options.save is some(file) { check_name_is_free(file.path()) }
 
+  inventory = read_inventory(options.cards, current)
   origin = Fingerprint(current)
   opened = if options.resume is some(draft) {
-    read_draft(draft.path(), origin, options.current.text())
+    Worksheet(read_draft(draft.path(), origin, options.current.text()), inventory)
   } else {
-    Worksheet(exported)
+    Worksheet(exported, inventory)
   }
 
   var sheet = copy opened

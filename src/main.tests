@@ -867,3 +867,72 @@ test "however a draft was left, it's taken just if TABLE has the connections tha
     }
   })
 }
+
+const with_cards = "node.xc --cards cards.txt"
+
+// As `with_saves`, with a card list in cards.txt.
+fn with_card_list(saves: [[u8]], current: Str = node, scene: fn()) {
+  with_saves(saves, current, () => {
+    write_file("cards.txt", "1-2 1-15,17-31  # E1\n5 1-24\n")
+    scene()
+  })
+}
+
+test "a slot that isn't listed is marked, and gets no command until it's mended" with scenarios {
+  with_card_list([node.replace("2/3", "2/44"), node.replace("2/3", "2/4")], () => {
+    expect run_command(with_cards)
+      == CommandResult { stdout: "disconnect 1/3 2/3\nconnect 1/3 2/4\n" }
+    expect shown(2)?.lines().has("1/3 2/44  #>> ERROR: slot 2/44: no such timeslot") == true
+  })
+}
+
+test "a card list that's missing, has errors or lists no card is refused before any editing"
+    with scenarios {
+  with_saves([], () => {
+    expect run_command(with_cards)
+      == CommandResult { exit_code: 2, stderr: "xconnect: cards.txt: no such file or folder\n" }
+
+    write_file("cards.txt", concat(["1-2 1-31\n2,5 1-24\n#", [0xfc]]))
+    expect run_command(with_cards) == CommandResult {
+      exit_code: 2,
+      stderr: """
+        xconnect: cards.txt can't be a card list, so correct that file first
+        cards.txt:1: card 2 is also on line 2
+        cards.txt:2: card 2 is also on line 1
+        cards.txt:3: this line isn't UTF-8: save the file as UTF-8
+
+        """,
+    }
+
+    write_file("cards.txt", each("", "\u{feff}\n# 1 1-31\n"))
+    expect run_command(with_cards) == CommandResult {
+      exit_code: 2,
+      stderr: "xconnect: cards.txt: it lists no card. Write a line such as \"1-2 1-15,17-31\"\n",
+    }
+
+    expect shown(1) is none
+  })
+}
+
+test "a change to CARDS while I edit isn't noticed" with scenarios {
+  with_card_list(["oops\n", node + "1/4 5/4\n"], () => {
+    expect run_during(1, with_cards, () => write_file("cards.txt", "9 1"))
+      == CommandResult { stdout: "connect 1/4 5/4\n" }
+  })
+}
+
+test "a draft is checked against the list that comes with --resume, if any" with scenarios {
+  with_card_list([node + "1/4 9/1\n"], () => {
+    (result, draft) = run_leaving_draft(with_cards)
+    expect result.exit_code == 1 and result.stdout == ""
+    expect run_command("node.xc --resume {draft}") == CommandResult { stdout: "connect 1/4 9/1\n" }
+    expect shown(3) == node + "1/4 9/1\n"
+
+    expect run_command("{with_cards} --resume {draft}").exit_code == 1
+    expect shown(4) == shown(2)
+
+    write_file("cards.txt", "1-9 1-4")
+    expect run_command("{with_cards} --resume {draft}")
+      == CommandResult { stdout: "connect 1/4 9/1\n" }
+  })
+}

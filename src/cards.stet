@@ -29,6 +29,13 @@ pub fn CardList.missing(self, slot: Slot) -> Missing? {
   if group.timeslots.has(slot.timeslot) { none } else { :timeslot }
 }
 
+// How many of the connections take a slot that isn't listed.
+pub fn CardList.count_unlisted(self, connections: [Connection]) -> Int {
+  connections.count(connection => {
+    @missing(connection.low) is not none or @missing(connection.high) is not none
+  })
+}
+
 // What a node has. Its card list may be out of date, so its connections needn't be listed.
 pub data Inventory { cards: CardList, connections: Set<Connection> }
 

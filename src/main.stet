@@ -267,6 +267,15 @@ fn edit_table(edit sheet: Worksheet, origin: Fingerprint, command: editor.Comman
   }
 }
 
+// These were in TABLE, so they may stay, but they show that the card list is out of date.
+fn report_unlisted(wanted: Table, list: CardList) {
+  count = list.count_unlisted(wanted.connections)
+  if count > 0 {
+    kept = count.with_noun("connection", "connections")
+    io.print_error("xconnect: keeping {kept} with a slot that's not listed")
+  }
+}
+
 // No file is ever replaced. Only the technician knows when the node has taken the commands, and
 // until then the old table is the true one.
 fn check_name_is_free(path: Path) {
@@ -347,6 +356,7 @@ fn run(options: Options) {
   var sheet = copy opened
   {
     wanted = edit_table(edit sheet, origin, options.editor)
+    if inventory is some(node) { report_unlisted(wanted, node.cards) }
     if can_reread { check_unchanged(options.current, exported, current) }
     if options.save is some(file) { save_table(file.path(), sheet) }
     print_commands(current, wanted)

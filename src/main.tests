@@ -936,3 +936,48 @@ test "a draft is checked against the list that comes with --resume, if any" with
       == CommandResult { stdout: "connect 1/4 9/1\n" }
   })
 }
+
+test "connections that aren't listed can stay, and those that do are counted" with scenarios {
+  with_card_list(["09/1 1/16  # old card\n1/3 5/3\n"], "1/3 2/3\n1/16 9/1\n9/2 2/2\n", () => {
+    expect run_command(with_cards) == CommandResult {
+      stdout: "disconnect 1/3 2/3\ndisconnect 2/2 9/2\nconnect 1/3 5/3\n",
+      stderr: "xconnect: keeping 1 connection with a slot that's not listed\n",
+    }
+
+    expect run_command(with_cards) == CommandResult {
+      stderr: "xconnect: keeping 2 connections with a slot that's not listed\n"
+        + "xconnect: no connections changed\n",
+    }
+  })
+}
+
+test "I get the same commands as with no card list, or none if a connect wouldn't be listed" (
+  old_pairs: List<(SlotNumber, SlotNumber)>,
+  new_pairs: List<(SlotNumber, SlotNumber)>,
+  listed: List<SlotNumber>,
+) with scenarios {
+  (old_text, _) = model_table(old_pairs)
+  (_, new_ends) = model_table(new_pairs)
+  var cards = "7 1\n"
+  for card in 0..2 {
+    timeslots = listed.filter(slot => slot % 2 == card).map(slot => "{slot / 2}")
+    if not timeslots.is_empty() { cards.add("{card} {timeslots.join(",")}\n") }
+  }
+
+  names = listed.map(slot => "{slot % 2}/{slot / 2}")
+  with_saves([rewritten(new_ends), rewritten(new_ends)], old_text, () => {
+    write_file("cards.txt", cards)
+    unchecked = run_command("node.xc")
+    checked = run_command(with_cards)
+    connects = unchecked.stdout.lines().filter_map(line => line.strip_prefix("connect "))
+    if connects.all(slots => slots.words().all(slot => names.has(slot))) {
+      expect checked.exit_code == 0 and checked.stdout == unchecked.stdout
+      count = new_ends.count((from, to) => from < to and not (names.has(from) and names.has(to)))
+      expect checked.stderr.contains("not listed") == (count > 0)
+      expect count == 0 or checked.stderr.contains("keeping {count} ")
+    } else {
+      expect checked.exit_code == 1 and checked.stdout == ""
+      expect not checked.stderr.contains("not listed")
+    }
+  })
+}

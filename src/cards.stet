@@ -1,5 +1,5 @@
-// Which slots a node has.
-import ./connections { Connection, Slot }
+// Which slots a node has, and which of those are free.
+import ./connections { Connection, Number, Slot }
 import ./numbers { NumberSet, Range, covers, is_in }
 
 // Consecutively numbered cards, each with the same timeslots.
@@ -34,6 +34,48 @@ pub fn CardList.count_unlisted(self, connections: [Connection]) -> Int {
   connections.count(connection => {
     @missing(connection.low) is not none or @missing(connection.high) is not none
   })
+}
+
+// Every listed card, in order, with the timeslots that none of the connections takes. Groups are as
+// long as they can be.
+pub fn CardList.free(self, connections: [Connection]) -> List<Group> {
+  taken = timeslots_by_card(connections)
+  busy_cards = taken.keys().sorted()
+  var free = List<Group>()
+  for group in @groups {
+    for piece in group.cards.cut_around(busy_cards) {
+      timeslots = if piece.is_chosen {
+        group.timeslots.without(taken[piece.range.first])
+      } else {
+        group.timeslots
+      }
+
+      add_group(edit free, Group { cards: piece.range, timeslots })
+    }
+  }
+
+  free
+}
+
+fn timeslots_by_card(connections: [Connection]) -> Map<Number, List<Number>> {
+  var taken = Map<Number, List<Number>>()
+  for connection in connections {
+    for slot in [connection.low, connection.high] {
+      taken.get_or_insert(slot.card, []).push(slot.timeslot)
+    }
+  }
+
+  taken
+}
+
+fn add_group(edit groups: List<Group>, take next: Group) {
+  if edit groups.last() is some(previous)
+      and previous.cards.last == next.cards.first - 1
+      and previous.timeslots == next.timeslots {
+    previous.cards = Range { first: previous.cards.first, last: next.cards.last }
+  } else {
+    groups.push(next)
+  }
 }
 
 // What a node has. Its card list may be out of date, so its connections needn't be listed.

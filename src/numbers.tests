@@ -27,3 +27,16 @@ test "a set has just the numbers in its ranges, and has one spelling" (ends: Lis
 
   expect set == set_of(singles)
 }
+
+test "numbers can be taken out at either end of the widest range" {
+  largest = Int.max_value()
+  expect set_of([(0, largest)]).without([largest, 0, 2, 2]) == set_of([(1, 1), (3, largest - 1)])
+}
+
+test "taking numbers out leaves all the others" (ends: List<(Small, Small)>, taken: List<Small>) {
+  set = set_of(ends.map(((a, b)) => (a, b)))
+  left = set.without(taken.map(number => number))
+  for number in 0..=16 {
+    expect left.has(number) == (set.has(number) and not taken.any(other => other == number))
+  }
+}

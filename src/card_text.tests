@@ -6,9 +6,7 @@ fn outcome(text: [u8]) -> List<Text> {
     return rejected.errors.map(error => "line {error.line_number}: {error.problem.message()}")
   }
 
-  list.groups.map(group => {
-    "{group.cards} {group.timeslots.ranges.map(range => "{range}").join(",")}"
-  })
+  list.groups.map(group => "{group.cards} {group.timeslots.text()}")
 }
 
 test "numbers and ranges may overlap, and come in any order" {

@@ -3,7 +3,7 @@ import ./table_text
 
 fn free_on(list: Str, connections: Str) -> List<Text> {
   free = card_text.parse(list).free(table_text.parse(connections).connections)
-  free.map(group => "{group.cards}: {group.timeslots.ranges.map(range => "{range}").join(",")}")
+  free.map(group => "{group.cards}: {group.timeslots.text()}")
 }
 
 test "a connection takes each of its slots that's listed" {

@@ -882,7 +882,33 @@ test "a slot that isn't listed is marked, and gets no command until it's mended"
   with_card_list([node.replace("2/3", "2/44"), node.replace("2/3", "2/4")], () => {
     expect run_command(with_cards)
       == CommandResult { stdout: "disconnect 1/3 2/3\nconnect 1/3 2/4\n" }
-    expect shown(2)?.lines().has("1/3 2/44  #>> ERROR: slot 2/44: no such timeslot") == true
+    expect shown(1) == node + "#>> free on cards 1-2: 4-15,17-31\n#>> free on card 5: 1-24\n"
+    expect shown(2) == """
+      # node 7
+      1/1 2/1  # bank
+      1/2 2/2
+      1/3 2/44  #>> ERROR: slot 2/44: no such timeslot
+      #>> free on card 1: 4-15,17-31
+      #>> free on card 2: 3-15,17-31
+      #>> free on card 5: 1-24
+
+      """
+  })
+}
+
+test "the free lines aren't saved" with scenarios {
+  with_card_list([], () => {
+    write_file("add-1", "1/4 5/4\n")
+    expect run_command("{with_cards} --save new.xc")
+      == CommandResult { stdout: "connect 1/4 5/4\n" }
+    expect read_file("new.xc") == node + "1/4 5/4\n"
+  })
+}
+
+test "leaving only the header and the free lines cancels" with scenarios {
+  with_card_list([as_shown("") + "#>> free on card 5: 1-24\n"], () => {
+    expect run_command(with_cards)
+      == CommandResult { exit_code: 1, stderr: "xconnect: no commands: the edit was canceled\n" }
   })
 }
 

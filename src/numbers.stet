@@ -63,6 +63,17 @@ pub fn NumberSet.without(self, numbers: [Number]) -> NumberSet {
   NumberSet.of(left)
 }
 
+// As a card list has it, such as `2,4-15`.
+pub fn NumberSet.text(self) -> Text {
+  var text = ""
+  for at, range in @ranges {
+    if at > 0 { text.push(',') }
+    text.add(range.text())
+  }
+
+  text
+}
+
 pub spec fn covers(range: Range, number: Int) -> Bool { range.first <= number <= range.last }
 
 pub spec fn is_in(ranges: [Range], number: Int) -> Bool {

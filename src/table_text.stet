@@ -43,8 +43,10 @@ pub fn Problem.message(self) -> Text {
 
 pub data LineError { line_number: Int, problem: Problem }
 
-// The errors are in the order of their lines, and there's at least one.
-pub data Rejected { errors: List<LineError> }
+pub data Rejected {
+  errors: List<LineError>,        // They're in the order of their lines, and there's at least one.
+  connections: List<Connection>,  // Those on the lines, whether or not they're at fault.
+}
 
 data Entry { line_number: Int, connection: Connection }
 
@@ -55,12 +57,12 @@ pub fn parse(text: [u8], first_line_number: Size = 1, inventory: Inventory? = no
   claim if succeeds { result.connections == connections_on(text.line_list()) }
 
   // Otherwise every line that's at fault has an error, and no other line does.
-  claim if fails Rejected { errors: reported } {
+  claim if fails Rejected { errors: reported, .. } {
     are_errors_of(text.line_list(), first_line_number, inventory, reported)
   }
 
   // An error only quotes a byte-order mark if there's one to quote.
-  claim if fails Rejected { errors: reported } and has_no_order_mark(text.line_list()) {
+  claim if fails Rejected { errors: reported, .. } and has_no_order_mark(text.line_list()) {
     every error in reported { not quotes_order_mark(error.problem) }
   }
 
@@ -94,16 +96,15 @@ pub fn parse(text: [u8], first_line_number: Size = 1, inventory: Inventory? = no
   if inventory is some(node) { errors.append(unlisted_slots(entries, node)) }
 
   proof consistent_if_no_clash(lines, first_line_number, entries)
-  if errors.is_empty() and Table.of(entries.map(entry => entry.connection)) is some(accepted) {
-    return accepted
-  }
+  connections = entries.map(entry => entry.connection)
+  if errors.is_empty() and Table.of(connections) is some(accepted) { return accepted }
 
   spec malformed = errors
   errors.append(double_assignments(entries))
   spec clashes = errors[malformed.size..]
   errors.sort_by(error => error.line_number)
   proof both_kinds_are_kept(malformed, clashes, errors)
-  fail Rejected { errors }
+  fail Rejected { errors, connections }
 }
 
 // Returns none for a line that's blank or only has a comment.

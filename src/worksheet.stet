@@ -1,11 +1,12 @@
-// The text that the editor shows: the technician's own lines, with a header and error marks.
+// The text that the editor shows: the technician's own lines, with a header and error marks. With a
+// card list, it ends with the timeslots that are free.
 //
 // A mark goes at the end of its line, and the header always has the same size. So a line keeps its
 // number from one round to the next, and an error can name another line by the editor's number.
 part proofs/worksheet
 
-import ./cards { Inventory }
-import ./connections { Table }
+import ./cards { Group, Inventory }
+import ./connections { Connection, Table }
 import ./fingerprint { Fingerprint }
 import ./lines {
   add_line, byte_order_mark, has_no_break, is_one_line, is_whole, unicode_breaks_to_lf,
@@ -37,6 +38,7 @@ pub type Worksheet {
   // What the lines are checked against, if there's a card list.
   pub readonly inventory: Inventory?,
   errors: List<LineError>,
+  free: List<Group>,
 }
   // It's accepted just if no line is at fault, and then has just the connections that were typed.
   claim (@accepted is not none) == has_no_fault(@typed.line_list(), @inventory)
@@ -70,15 +72,21 @@ pub fn Worksheet.new(text: [u8], inventory: Inventory? = none) -> Worksheet {
   }
 
   accepted = table_text.parse(typed, first_line_number, inventory) catch rejected {
-    return Worksheet { typed, accepted: none, inventory, errors: rejected.errors }
+    free = free_groups(inventory, rejected.connections)
+    return Worksheet { typed, accepted: none, inventory, errors: rejected.errors, free }
   }
 
-  Worksheet { typed, accepted, inventory, errors: [] }
+  free = free_groups(inventory, accepted.connections)
+  Worksheet { typed, accepted, inventory, errors: [], free }
+}
+
+fn free_groups(inventory: Inventory?, connections: [Connection]) -> List<Group> {
+  if inventory is some(node) { node.cards.free(connections) } else { [] }
 }
 
 pub fn Worksheet.marked_text(self, origin: Fingerprint) -> List<u8> {
   // Below the header, each line that's at fault has a mark after it, and the rest are as typed.
-  claim result.line_list().size == header_size + @typed.line_list().size
+  claim result.line_list().size == header_size + @typed.line_list().size + @free.size
   claim every at, line in @typed.line_list() {
     is_shown_as(
       line,
@@ -103,7 +111,15 @@ pub fn Worksheet.marked_text(self, origin: Fingerprint) -> List<u8> {
     }
   }
 
+  for group in @free { add_line(edit text, free_line(group)) }
+
   text
+}
+
+fn free_line(group: Group) -> Text {
+  noun = if group.cards.first == group.cards.last { "card" } else { "cards" }
+  timeslots = if group.timeslots.ranges.is_empty() { "none" } else { group.timeslots.text() }
+  "{marker} free on {noun} {group.cards}: {timeslots}"
 }
 
 pub spec fn is_shown_as(typed: [u8], is_marked: Bool, shown: [u8]) -> Bool {

@@ -214,3 +214,100 @@ test "a connection that the node has can stay or go, but both ends are checked i
   expect marked_lines(Worksheet("9/2 9/3\n9/3 9/2\n", node))
     .all(line => line.contains("also used") and not line.contains("no such"))
 }
+
+// What's shown below the header.
+fn body(sheet: Worksheet) -> Text {
+  sheet.marked_text(origin()).utf8_lossy().lines()[header_size..].join("\n")
+}
+
+test "a line that clashes or isn't listed takes its slots, and a malformed one takes none" {
+  malformed = each("1/9", "1/9 1/9", "1/9 2/9 3/9", "# 1/9 2/9", "1/9 2/9 #>> 1/8 2/8")
+  expect body(Worksheet("1/1 2/1\n1/1 2/2\n1/3 9/1\n{malformed}\n", e1_node("")))
+    .ends_with("\n#>> free on card 1: 2,4-15,17-31\n#>> free on card 2: 3-15,17-31")
+}
+
+test "I can type between and after the free lines, which go back to the end" {
+  node = e1_node("")
+  shown = Worksheet("1/1 2/2\n", node).marked_text(origin())
+  edited = shown.replace("#>> free on card 2", "1/2 2/1\n#>> free on card 2") + "2/1 1/2\n"
+  expect body(Worksheet(edited, node)) == """
+    1/1 2/2
+    1/2 2/1  #>> ERROR: slot 1/2 is also used on line 7; slot 2/1 is also used on line 7
+    2/1 1/2  #>> ERROR: slot 1/2 is also used on line 6; slot 2/1 is also used on line 6
+    #>> free on cards 1-2: 3-15,17-31
+    """
+}
+
+test "a connection that's joined onto a free line or a slot's mark is an error, and is kept" {
+  node = e1_node("")
+  shown = Worksheet("1/1 9/1\n", node).marked_text(origin())
+  ending = each("no such card", "2-15,17-31", " 1-15,17-31")
+  joined = "{ending}{each("", " ")}1/3 2/3"
+  sheet = Worksheet(shown.replace("1/1 9/1", "1/1 2/1").replace(ending, joined), node)
+  expect sheet.accepted is none and sheet.typed.contains(joined)
+}
+
+test "with a card list too, reopening changes nothing" (pieces: List<Piece>, has_returns: Bool) {
+  node = e1_node("")
+  shown = Worksheet(concat(pieces.map(piece => piece.bytes)), node).marked_text(origin())
+  sheet = Worksheet(if has_returns { shown.replace("\n", "\r") } else { shown }, node)
+  expect not sheet.typed.contains("free")
+  expect Worksheet(sheet.marked_text(origin()), node).typed == sheet.typed
+}
+
+// There are only a few, so that neighboring cards often have the same timeslots free.
+type Card = Int where 0 <= it <= 4
+type Timeslot = Int where 0 <= it <= 3
+
+// Writes `numbers`, which ascend, with each run of two or more as a range.
+fn model_list(numbers: [Int]) -> Text {
+  var text = ""
+  for number in numbers {
+    if not numbers.has(number - 1) {
+      text.add(",{number}")
+    } else if not numbers.has(number + 1) {
+      text.add("-{number}")
+    }
+  }
+
+  text.strip_prefix(",") else "none"
+}
+
+// This model goes through every slot, as the tool mustn't.
+test "the free lines are those of a plain model" (
+  listed: List<(Card, Card, Timeslot)>,
+  pairs: List<((Card, Timeslot), (Card, Timeslot))>,
+) {
+  var list = "", free_by_card = Map<Int, Text>()
+  for card in 0..=4 {
+    var timeslots = List<Int>(), free = List<Int>()
+    for timeslot in 0..=3 {
+      if not listed.any(((from, to, chosen)) => from <= card <= to and chosen == timeslot) {
+        continue
+      }
+
+      timeslots.push(timeslot)
+      if not pairs.any(
+        ((a, b)) => a != b and [a, b].any(end => end.0 == card and end.1 == timeslot)
+      ) {
+        free.push(timeslot)
+      }
+    }
+
+    if timeslots.is_empty() { continue }
+    list.add("{card} {model_list(timeslots)}\n")
+    free_by_card[card] = model_list(free)
+  }
+
+  var expected = List<Text>(), first = 0
+  for card, free in free_by_card {
+    if free_by_card.get(card - 1) != free { first = card }
+    if free_by_card.get(card + 1) == free { continue }
+    cards = if first == card { "card {card}" } else { "cards {first}-{card}" }
+    expected.push("#>> free on {cards}: {free}")
+  }
+
+  text = pairs.map(((a, b)) => "{a.0}/{a.1} {b.0}/{b.1}\n").join("")
+  sheet = Worksheet(text, Inventory { cards: card_text.parse(list), connections: Set() })
+  expect body(sheet).lines()[pairs.size..].join("\n") == expected.join("\n")
+}

@@ -21,3 +21,9 @@ EDITOR='sh editor' "$PROGRAM" node.xc --save new.xc > commands
 test "$(cat marked)" = 200000
 cmp moved.xc new.xc
 { lines 'disconnect ' 'i'; lines 'connect ' '(i + 1) % n'; } | cmp - commands
+
+# The same again with a list of 200,000 lines. No two of them share a free line.
+awk 'BEGIN { print "1-2 0-200000"; for (i = 1; i < 200000; i++) print 2 + 2 * i, "1-15,17-31" }' > cards
+echo 'grep -c "free on" "$1" > free' | cat - editor > counting
+EDITOR='sh counting' "$PROGRAM" node.xc --cards cards | cmp - commands
+test "$(cat free)" = 200001

@@ -7,11 +7,14 @@ pub data Group { cards: Range, timeslots: NumberSet }
 
 // The groups ascend, and share no card.
 pub type CardList { pub readonly groups: List<Group> }
+  claim are_in_order(@groups)
 
 // Returns none if a card is in two of the groups.
 pub fn CardList.of(groups: [Group]) -> CardList? {
   sorted = groups.sorted_by(group => group.cards.first)
   for at in 1..sorted.size {
+    invariant are_in_order(sorted[..min(at, sorted.size)])
+
     if sorted[at].cards.first <= sorted[at - 1].cards.last { return none }
   }
 
@@ -23,6 +26,9 @@ pub type Missing = card | timeslot
 
 // Returns none for a slot that's listed.
 pub fn CardList.missing(self, slot: Slot) -> Missing? {
+  claim (result is none) == is_in_groups(@groups, slot)
+  claim (result == :card) == not has_card(@groups, slot.card)
+
   at = @groups.partition_point(group => group.cards.last < slot.card)
   group = @groups.get(at) else return :card
   if slot.card < group.cards.first { return :card }
@@ -31,6 +37,8 @@ pub fn CardList.missing(self, slot: Slot) -> Missing? {
 
 // How many of the connections take a slot that isn't listed.
 pub fn CardList.count_unlisted(self, connections: [Connection]) -> Int {
+  claim result == connections.count(connection => not are_both_listed(self, connection))
+
   connections.count(connection => {
     @missing(connection.low) is not none or @missing(connection.high) is not none
   })
@@ -83,6 +91,8 @@ pub data Inventory { cards: CardList, connections: Set<Connection> }
 
 // The slots that stop a connection from being made, the lower one first.
 pub fn Inventory.missing_for(self, connection: Connection) -> List<(Slot, Missing)> {
+  claim result.is_empty() != is_ruled_out(connection, self)
+
   var found = List<(Slot, Missing)>()
   for slot in [connection.low, connection.high] {
     if @cards.missing(slot) is some(part) and not @connections.has(connection) {
@@ -91,6 +101,16 @@ pub fn Inventory.missing_for(self, connection: Connection) -> List<(Slot, Missin
   }
 
   found
+}
+
+pub spec fn are_in_order(groups: [Group]) -> Bool {
+  every later in 0..groups.size {
+    every earlier in 0..later { groups[earlier].cards.last < groups[later].cards.first }
+  }
+}
+
+pub spec fn has_card(groups: [Group], card: Int) -> Bool {
+  any group in groups { covers(group.cards, card) }
 }
 
 pub spec fn is_in_groups(groups: [Group], slot: Slot) -> Bool {

@@ -14,10 +14,18 @@ pub Range is Shown {
 // them.
 pub data Piece { range: Range, is_chosen: Bool }
 
-// Cuts the range into pieces, in order. The chosen numbers have to be sorted.
+// Cuts the range into pieces, in order.
 pub fn Range.cut_around(self, chosen: [Number]) -> List<Piece> {
+  proved require chosen.is_sorted()
+  claim are_pieces_of(result, @first, @last)
+  claim every piece in result { is_cut_around(piece, chosen) }
+
   var pieces = List<Piece>(), done = @first - 1
   while done < @last {
+    decreases @last - done
+    invariant @first - 1 <= done <= @last, are_pieces_of(pieces, @first, done)
+    invariant every piece in pieces { is_cut_around(piece, chosen) }
+
     first = done + 1
     next = chosen.get(chosen.partition_point(number => number < first))
     last = if next is some(number) { min(max(number - 1, first), @last) } else { @last }
@@ -31,11 +39,22 @@ pub fn Range.cut_around(self, chosen: [Number]) -> List<Piece> {
 // The ranges ascend and never touch. So a set has just one spelling, and `==` says whether two sets
 // have the same numbers.
 pub type NumberSet { pub readonly ranges: List<Range> }
+  claim are_apart(@ranges)
 
 // The ranges may overlap, and come in any order.
 pub fn NumberSet.of(ranges: [Range]) -> NumberSet {
+  claim every number: Int { is_in(result.ranges, number) == is_in(ranges, number) }
+
+  sorted = ranges.sorted_by(range => range.first)
   var merged = List<Range>()
-  for range in ranges.sorted_by(range => range.first) {
+  for at, range in sorted {
+    invariant are_apart(merged)
+    invariant if merged.last() is some(previous) {
+      at > 0 and previous.first <= sorted[at - 1].first
+    }
+
+    invariant every number: Int { is_in(merged, number) == is_in(sorted[..at], number) }
+
     if merged.last() is some(previous) and range.first - 1 <= previous.last {
       merged[merged.size - 1] = Range { ..previous, last: max(previous.last, range.last) }
     } else {
@@ -47,6 +66,8 @@ pub fn NumberSet.of(ranges: [Range]) -> NumberSet {
 }
 
 pub fn NumberSet.has(self, number: Number) -> Bool {
+  claim result == is_in(@ranges, number)
+
   at = @ranges.partition_point(range => range.last < number)
   @ranges.get(at) is some(range) and range.first <= number
 }
@@ -65,8 +86,12 @@ pub fn NumberSet.without(self, numbers: [Number]) -> NumberSet {
 
 // As a card list has it, such as `2,4-15`.
 pub fn NumberSet.text(self) -> Text {
+  claim is_list_text(result)
+
   var text = ""
   for at, range in @ranges {
+    invariant is_list_text(text)
+
     if at > 0 { text.push(',') }
     text.add(range.text())
   }
@@ -78,4 +103,33 @@ pub spec fn covers(range: Range, number: Int) -> Bool { range.first <= number <=
 
 pub spec fn is_in(ranges: [Range], number: Int) -> Bool {
   any range in ranges { covers(range, number) }
+}
+
+spec fn are_apart(ranges: [Range]) -> Bool {
+  every later in 0..ranges.size {
+    every earlier in 0..later { ranges[earlier].last + 1 < ranges[later].first }
+  }
+}
+
+pub spec fn is_list_text(text: [u8]) -> Bool {
+  every byte in text { byte is '0'..='9' | ',' | '-' }
+}
+
+// Whether the pieces follow each other with no gap, from `first` to `last`.
+pub spec fn are_pieces_of(pieces: [Piece], first: Int, last: Int) -> Bool {
+  (every at, piece in pieces { piece.range.first == end_of(pieces[..at], first) + 1 })
+    and end_of(pieces, first) == last
+    and every piece in pieces { first <= piece.range.first and piece.range.last <= last }
+}
+
+pub spec fn end_of(pieces: [Piece], first: Int) -> Int {
+  if pieces.last() is some(piece) { piece.range.last } else { first - 1 }
+}
+
+pub spec fn is_cut_around(piece: Piece, chosen: [Number]) -> Bool {
+  if piece.is_chosen {
+    piece.range.first == piece.range.last and chosen.has(piece.range.first)
+  } else {
+    every number in chosen { not covers(piece.range, number) }
+  }
 }

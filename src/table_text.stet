@@ -2,7 +2,7 @@
 // The text is bytes, so that a line which isn't UTF-8 is an error like any other.
 part proofs/table_text
 
-import ./cards { Inventory, Missing }
+import ./cards { Inventory, Missing, is_ruled_out }
 import ./connections { Connection, Number, Slot, Table, is_consistent, share_a_slot, takes }
 import ./lines { byte_order_mark, has_no_break }
 import ./marks { marker }
@@ -61,6 +61,8 @@ pub fn parse(text: [u8], first_line_number: Size = 1, inventory: Inventory? = no
     are_errors_of(text.line_list(), first_line_number, inventory, reported)
   }
 
+  claim if fails Rejected { connections: found, .. } { found == connections_on(text.line_list()) }
+
   // An error only quotes a byte-order mark if there's one to quote.
   claim if fails Rejected { errors: reported, .. } and has_no_order_mark(text.line_list()) {
     every error in reported { not quotes_order_mark(error.problem) }
@@ -93,17 +95,19 @@ pub fn parse(text: [u8], first_line_number: Size = 1, inventory: Inventory? = no
     if parsed is some(connection) { entries.push(Entry { line_number, connection }) }
   }
 
+  spec malformed = errors
   if inventory is some(node) { errors.append(unlisted_slots(entries, node)) }
+  proof own_faults_are_found(lines, first_line_number, inventory, entries, malformed, errors)
 
   proof consistent_if_no_clash(lines, first_line_number, entries)
   connections = entries.map(entry => entry.connection)
   if errors.is_empty() and Table.of(connections) is some(accepted) { return accepted }
 
-  spec malformed = errors
+  spec own = errors
   errors.append(double_assignments(entries))
-  spec clashes = errors[malformed.size..]
+  spec clashes = errors[own.size..]
   errors.sort_by(error => error.line_number)
-  proof both_kinds_are_kept(malformed, clashes, errors)
+  proof both_kinds_are_kept(own, clashes, errors)
   fail Rejected { errors, connections }
 }
 
@@ -135,8 +139,13 @@ fn parse_slot(word: Str) -> Slot? {
 }
 
 fn unlisted_slots(entries: [Entry], inventory: Inventory) -> List<LineError> {
+  claim every error in result { error.problem is :not_listed(_, _) }
+  claim are_unlisted_in(entries, inventory, result)
+
   var errors = List<LineError>()
-  for entry in entries {
+  for at, entry in entries {
+    invariant are_unlisted_in(entries[..at], inventory, errors)
+
     for (slot, part) in inventory.missing_for(entry.connection) {
       errors.push(LineError { line_number: entry.line_number, problem: :not_listed(slot, part) })
     }

@@ -51,6 +51,8 @@ pub type Worksheet {
 
 // Checks a table's text, or a worksheet that has come back from the editor.
 pub fn Worksheet.new(text: [u8], inventory: Inventory? = none) -> Worksheet {
+  claim identical(result.inventory, inventory)
+
   // The tool's text and byte-order marks are dropped, and nothing else is. This leaves out a text
   // with a connection behind the first mark that's dropped, or a CR that's behind that mark or ends
   // what was typed, unless it's in a CR LF. Those are tested.
@@ -95,7 +97,10 @@ pub fn Worksheet.marked_text(self, origin: Fingerprint) -> List<u8> {
     )
   }
 
-  claim every at in 0..header_size { is_header_line(result.line_list()[at]) }
+  claim every at in 0..header_size { is_tool_line(result.line_list()[at]) }
+  claim every at in header_size + @typed.line_list().size..result.line_list().size {
+    is_tool_line(result.line_list()[at])
+  }
 
   var text = @header(origin)
   errors_by_line = @errors.group_by(error => error.line_number)
@@ -111,15 +116,26 @@ pub fn Worksheet.marked_text(self, origin: Fingerprint) -> List<u8> {
     }
   }
 
-  for group in @free { add_line(edit text, free_line(group)) }
+  spec above = text.line_list()
+  for done, group in @free {
+    invariant is_whole(text), text.line_list().size == above.size + done
+    invariant text.line_list()[..above.size] == above
+    invariant every at in above.size..above.size + done { is_tool_line(text.line_list()[at]) }
+
+    add_line(edit text, free_line(group))
+  }
 
   text
 }
 
 fn free_line(group: Group) -> Text {
+  claim is_tool_line(result)
+
   noun = if group.cards.first == group.cards.last { "card" } else { "cards" }
   timeslots = if group.timeslots.ranges.is_empty() { "none" } else { group.timeslots.text() }
-  "{marker} free on {noun} {group.cards}: {timeslots}"
+  line = "{marker} free on {noun} {group.cards}: {timeslots}"
+  proof plain_words_are_harmless(line)
+  line
 }
 
 pub spec fn is_shown_as(typed: [u8], is_marked: Bool, shown: [u8]) -> Bool {
@@ -130,7 +146,7 @@ pub spec fn is_shown_as(typed: [u8], is_marked: Bool, shown: [u8]) -> Bool {
   }
 }
 
-pub spec fn is_header_line(line: [u8]) -> Bool { line.starts_with(marker) and is_harmless(line) }
+pub spec fn is_tool_line(line: [u8]) -> Bool { line.starts_with(marker) and is_harmless(line) }
 
 // Whether all of the text is dropped if it begins with a marker.
 pub spec fn is_harmless(text: [u8]) -> Bool {
@@ -161,7 +177,7 @@ fn with_mark(line: [u8], errors: [LineError]) -> List<u8> {
 
 fn Worksheet.header(self, origin: Fingerprint) -> List<u8> {
   claim is_whole(result), result.line_list().size == header_size
-  claim every line in result.line_list() { is_header_line(line) }
+  claim every line in result.line_list() { is_tool_line(line) }
 
   var text = List<u8>()
   first = concat(["{marker} {@status()}{gap}", origin.record()])

@@ -7,9 +7,10 @@ proof fn shown_lines_read_back(
   shown: [List<u8>],
   count: Int,
 ) {
-  require 0 <= count <= shown.size, shown.size == header_size + typed.size
+  require 0 <= count <= shown.size, shown.size >= header_size + typed.size
   require every line in typed { is_plain(line) }
-  require every at in 0..header_size { is_header_line(shown[at]) }
+  require every at in 0..header_size { is_tool_line(shown[at]) }
+  require every at in header_size + typed.size..shown.size { is_tool_line(shown[at]) }
   require every at, line in typed {
     is_shown_as(line, is_at_fault(typed, at, inventory), shown[header_size + at])
   }
@@ -17,15 +18,16 @@ proof fn shown_lines_read_back(
   decreases count
 
   claim is_ordinary(shown[..count])
-  claim typed_lines(shown[..count]) == typed[..max(count - header_size, 0)]
+  claim typed_lines(shown[..count]) == typed[..min(max(count - header_size, 0), typed.size)]
 
   if count > 0 {
     shown_lines_read_back(typed, inventory, shown, count - 1)
     last = count - 1
-    if last < header_size { header_line_reads_back(shown[last]) }
+    is_typed = header_size <= last < header_size + typed.size
+    if not is_typed { tool_line_reads_back(shown[last]) }
 
     // A mark would be dropped along with a blank line, but a blank line is never at fault.
-    if last >= header_size and is_at_fault(typed, last - header_size, inventory) {
+    if is_typed and is_at_fault(typed, last - header_size, inventory) {
       table_format.blank_line_is_spare(typed[last - header_size])
       marked_line_reads_back(typed[last - header_size], shown[last])
     }
@@ -47,8 +49,8 @@ proof fn marked_line_reads_back(typed: [u8], shown: [u8]) {
   }
 }
 
-proof fn header_line_reads_back(shown: [u8]) {
-  require is_header_line(shown)
+proof fn tool_line_reads_back(shown: [u8]) {
+  require is_tool_line(shown)
 
   claim is_ordinary_line(shown), is_all_mark(shown)
 

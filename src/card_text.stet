@@ -1,8 +1,9 @@
 // Reads a card list from its text, which has lines such as `1-2 1-15,17-31  # a comment`.
-import ./cards { CardList, Group }
-import ./connections { Number }
+import ./card_format { is_listed, item_names, line_lists, list_names }
+import ./cards { CardList, Group, is_in_groups }
+import ./connections { Number, Slot }
 import ./lines { byte_order_mark, line_with_unicode_break }
-import ./numbers { NumberSet, Range }
+import ./numbers { NumberSet, Range, covers, is_in }
 import ./table_text
 
 pub type Problem =
@@ -34,8 +35,21 @@ pub data Rejected { errors: List<LineError> }
 data Entry { line_number: Int, cards: NumberSet, timeslots: NumberSet }
 
 pub fn parse(text: [u8]) -> CardList {
+  // A list that's accepted has just the slots that its lines give.
+  claim if succeeds {
+    every slot: Slot { is_in_groups(result.groups, slot) == is_listed(text, slot) }
+  }
+
+  unmarked = text.strip_prefix(byte_order_mark) else text
   var entries = List<Entry>(), errors = List<LineError>()
-  for index, line in (text.strip_prefix(byte_order_mark) else text).lines() {
+  for index, line in unmarked.lines() {
+    invariant if errors.is_empty() {
+      every slot: Slot {
+        is_in_entries(entries, slot)
+          == any earlier in unmarked.line_list()[..index] { line_lists(earlier, slot) }
+      }
+    }
+
     line_number = index + 1
     parsed = parse_line(line) catch problem {
       errors.push(LineError { line_number, problem })
@@ -55,6 +69,13 @@ pub fn parse(text: [u8]) -> CardList {
 
 // Returns the cards and their timeslots, or none for a line that's blank or only has a comment.
 fn parse_line(line: [u8]) -> (NumberSet, NumberSet)? {
+  claim if succeeds {
+    every slot: Slot {
+      line_lists(line, slot)
+        == (result is some((cards, timeslots)) and is_on(cards, timeslots, slot))
+    }
+  }
+
   // With either of these, a comment would hide what an editor shows as the next line.
   if line.trim_end().has('\r') { fail Problem.stray_carriage_return }
   if line_with_unicode_break(line) is not none { fail Problem.unicode_break }
@@ -67,8 +88,17 @@ fn parse_line(line: [u8]) -> (NumberSet, NumberSet)? {
 }
 
 fn parse_list(word: Str) -> NumberSet {
+  claim if succeeds {
+    every number: Int { is_in(result.ranges, number) == list_names(word, number) }
+  }
+
   var ranges = List<Range>()
   for item in word.split(',') {
+    invariant every number: Int {
+      list_names(word, number)
+        == (is_in(ranges, number) or any later in _rest.remaining() { item_names(later, number) })
+    }
+
     (from, to) = item.cut('-')
     first = from.parse_digits(10) else fail Problem.not_a_list(word)
     last = (to else from).parse_digits(10) else fail Problem.not_a_list(word)
@@ -80,9 +110,24 @@ fn parse_list(word: Str) -> NumberSet {
 }
 
 fn groups_of(entries: [Entry]) -> List<Group> {
+  claim every slot: Slot { is_in_groups(result, slot) == is_in_entries(entries, slot) }
+
   var groups = List<Group>()
-  for entry in entries {
-    for cards in entry.cards.ranges { groups.push(Group { cards, timeslots: entry.timeslots }) }
+  for at, entry in entries {
+    invariant every slot: Slot {
+      is_in_groups(groups, slot) == is_in_entries(entries[..at], slot)
+    }
+
+    for done, cards in entry.cards.ranges {
+      invariant every slot: Slot {
+        is_in_groups(groups, slot)
+          == (is_in_entries(entries[..at], slot)
+            or (is_in(entry.cards.ranges[..done], slot.card)
+              and is_in(entry.timeslots.ranges, slot.timeslot)))
+      }
+
+      groups.push(Group { cards, timeslots: entry.timeslots })
+    }
   }
 
   groups
@@ -111,4 +156,12 @@ fn cards_listed_twice(entries: [Entry]) -> List<LineError> {
   }
 
   errors
+}
+
+spec fn is_on(cards: NumberSet, timeslots: NumberSet, slot: Slot) -> Bool {
+  is_in(cards.ranges, slot.card) and is_in(timeslots.ranges, slot.timeslot)
+}
+
+spec fn is_in_entries(entries: [Entry], slot: Slot) -> Bool {
+  any entry in entries { is_on(entry.cards, entry.timeslots, slot) }
 }

@@ -11,6 +11,12 @@ pub type CardList { pub readonly groups: List<Group> }
 
 // Returns none if a card is in two of the groups.
 pub fn CardList.of(groups: [Group]) -> CardList? {
+  claim if result is some(list) {
+    every slot: Slot {
+      is_in_groups(list.groups, slot) == is_in_groups(groups, slot)
+    }
+  }
+
   sorted = groups.sorted_by(group => group.cards.first)
   for at in 1..sorted.size {
     invariant are_in_order(sorted[..min(at, sorted.size)])

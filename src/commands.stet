@@ -49,6 +49,13 @@ pub fn plan(current: Table, wanted: Table) -> List<Command> {
     not (current.connections.has(command.connection) and wanted.connections.has(command.connection))
   }
 
+  // Only what's new gets connected.
+  claim every command in result {
+    command.action == :disconnect
+      or (wanted.connections.has(command.connection)
+        and not current.connections.has(command.connection))
+  }
+
   in_current = Set.of(current.connections)
   in_wanted = Set.of(wanted.connections)
   var commands = List<Command>()

@@ -14,6 +14,7 @@ pub fn edit_until_consistent(
   command: editor.Command?,
 ) -> Table {
   claim if succeeds { sheet.accepted == result }
+  claim identical(sheet.inventory, (old sheet).inventory)
   claim if succeeds {
     last editor.open returned saved
       and not is_blank(saved)

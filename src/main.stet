@@ -8,10 +8,11 @@ import exec
 import io
 import shlex
 import system
+import ./card_format { is_listed }
 import ./card_text
-import ./cards { CardList, Inventory }
+import ./cards { CardList, Inventory, are_both_listed, is_in_groups, is_ruled_out }
 import ./commands
-import ./connections { Table, are_the_same }
+import ./connections { Connection, Slot, Table, are_the_same }
 import ./editing
 import ./editor
 import ./fingerprint { Fingerprint }
@@ -55,6 +56,16 @@ claim before io.write_stdout(printed) {
       table_text.parse(exported.trim_prefix(byte_order_mark)) returns current
         and printed == commands.script(commands.plan(current, wanted))
     }
+}
+
+// With a card list, no connect names a slot that isn't listed.
+claim before io.write_stdout(printed) {
+  if last read_inventory returned some(node) {
+    every line in printed.line_list() {
+      commands.command_on(line) is some(command)
+        and (command.action == :disconnect or are_both_listed(node.cards, command.connection))
+    }
+  }
 }
 
 // Nothing is printed or saved unless TABLE had the same connections each time that it was read.
@@ -198,6 +209,19 @@ fn parse_cards(text: [u8], name: Str) -> CardList {
 
 // Returns none without --cards. CARDS is read as bytes, so that a line which isn't UTF-8 is named.
 fn read_inventory(cards_file: cli.File?, current: Table) -> Inventory? {
+  claim if succeeds { (result is none) == (cards_file is none) }
+  claim if succeeds and cards_file is some(named) and result is some(node) {
+    last io.read(path: named.path()) returned contents and every slot: Slot {
+      is_in_groups(node.cards.groups, slot) == is_listed(contents, slot)
+    }
+  }
+
+  claim if succeeds and result is some(node) {
+    every connection: Connection {
+      node.connections.has(connection) == current.connections.has(connection)
+    }
+  }
+
   file = try cards_file
   text = io.read(file.path()) catch e { fail unusable(e) }
   Inventory { cards: parse_cards(text, file.text()), connections: Set.of(current.connections) }
@@ -243,6 +267,10 @@ fn describe(status: exec.ExitStatus) -> Text {
 }
 
 fn edit_table(edit sheet: Worksheet, origin: Fingerprint, command: editor.Command?) -> Table {
+  claim if succeeds {
+    every connection in result.connections { not is_ruled_out(connection, (old sheet).inventory) }
+  }
+
   editing.edit_until_consistent(edit sheet, origin, command) catch e {
     fail match e {
       editing.Stopped(:canceled) => not_accepted("the edit was canceled")
@@ -324,6 +352,15 @@ fn run(options: Options) {
     }
   }
 
+  // They mean CARDS by this one, which is made once, and is told what TABLE has.
+  claim before read_inventory(file, connected) {
+    not read_inventory called
+      and file == options.cards
+      and last io.read_text returned exported
+      and table_text.parse(exported.trim_prefix(byte_order_mark)) returns parsed
+      and connected == parsed
+  }
+
   // With --resume it first shows the draft, which isn't blank or from another table.
   claim before editor.open(shown, origin) {
     if options.resume is some(draft) and not editor.open called {
@@ -347,18 +384,27 @@ fn run(options: Options) {
 
   inventory = read_inventory(options.cards, current)
   origin = Fingerprint(current)
+  prove table_text.parse(exported.trim_prefix(byte_order_mark)) returns parsed
+    and origin == Fingerprint(parsed)
   opened = if options.resume is some(draft) {
     Worksheet(read_draft(draft.path(), origin, options.current.text()), inventory)
   } else {
     Worksheet(exported, inventory)
   }
 
+  prove identical(opened.inventory, inventory)
   var sheet = copy opened
   {
     wanted = edit_table(edit sheet, origin, options.editor)
     if inventory is some(node) { report_unlisted(wanted, node.cards) }
     if can_reread { check_unchanged(options.current, exported, current) }
     if options.save is some(file) { save_table(file.path(), sheet) }
+    prove if inventory is some(node) {
+      every connection in wanted.connections {
+        current.connections.has(connection) or are_both_listed(node.cards, connection)
+      }
+    }
+
     print_commands(current, wanted)
   } catch failure {
     // A draft that the editor left is no substitute, since it may have died while writing that.

@@ -52,6 +52,14 @@ pub spec fn has_no_fault(lines: [List<u8>], inventory: Inventory?) -> Bool {
 
 // The connections on the lines, in order.
 pub spec fn connections_on(lines: [List<u8>]) -> [Connection] {
+  claim every connection in result {
+    any line in lines { connection_on(line) == connection }
+  }
+
+  claim every line in lines {
+    if connection_on(line) is some(connection) { result.has(connection) }
+  }
+
   last = lines.last() else return []
   earlier = connections_on(lines[..lines.size - 1])
   if connection_on(last) is some(connection) { earlier + [connection] } else { earlier }
@@ -59,4 +67,12 @@ pub spec fn connections_on(lines: [List<u8>]) -> [Connection] {
 
 pub proof fn blank_line_is_spare(line: [u8]) {
   claim if line.trim().size == 0 { is_spare(line) }
+}
+
+// Whatever else is typed, a card list never gets a connection marked that the node already has.
+pub proof fn a_list_faults_nothing_that_is_up(lines: [List<u8>], at: Int, node: Inventory) {
+  require 0 <= at < lines.size
+  require connection_on(lines[at]) is some(connection) and node.connections.has(connection)
+
+  claim is_at_fault(lines, at, node) == is_at_fault(lines, at, none)
 }

@@ -5,7 +5,7 @@
 // number from one round to the next, and an error can name another line by the editor's number.
 part proofs/worksheet
 
-import ./cards { Group, Inventory }
+import ./cards { Group, Inventory, is_ruled_out }
 import ./connections { Connection, Table }
 import ./fingerprint { Fingerprint }
 import ./lines {
@@ -44,6 +44,9 @@ pub type Worksheet {
   claim (@accepted is not none) == has_no_fault(@typed.line_list(), @inventory)
   claim if @accepted is some(accepted) {
     accepted.connections == connections_on(@typed.line_list())
+  }
+  claim if @accepted is some(accepted) {
+    every connection in accepted.connections { not is_ruled_out(connection, @inventory) }
   }
   claim are_errors_of(@typed.line_list(), first_line_number, @inventory, @errors)
   claim every error in @errors { not quotes_order_mark(error.problem) }
@@ -366,6 +369,15 @@ pub proof fn reopening_changes_nothing(sheet: Worksheet, origin: Fingerprint) {
 
   shown = sheet.marked_text(origin).line_list()
   shown_lines_read_back(sheet.typed.line_list(), sheet.inventory, shown, shown.size)
+}
+
+// Whatever the card list says, it never stops a table that only has connections the node has.
+pub proof fn a_list_forces_no_change(text: [u8], node: Inventory) {
+  claim if Worksheet(text).accepted is some(wanted) {
+    if every connection in wanted.connections { node.connections.has(connection) } {
+      Worksheet(text, node).accepted == wanted
+    }
+  }
 }
 
 // Byte-order marks behind a marker cost nothing that was typed, if the mark hides no connection.

@@ -1,6 +1,8 @@
 // Which slots a node has, and which of those are free.
-import ./connections { Connection, Number, Slot }
-import ./numbers { NumberSet, Range, covers, is_in }
+part proofs/cards
+
+import ./connections { Connection, Number, Slot, is_taken }
+import ./numbers { NumberSet, Range, covers, end_of, is_in }
 
 // Consecutively numbered cards, each with the same timeslots.
 pub data Group { cards: Range, timeslots: NumberSet }
@@ -53,17 +55,42 @@ pub fn CardList.count_unlisted(self, connections: [Connection]) -> Int {
 // Every listed card, in order, with the timeslots that none of the connections takes. Groups are as
 // long as they can be.
 pub fn CardList.free(self, connections: [Connection]) -> List<Group> {
+  claim every slot: Slot {
+    is_in_groups(result, slot) == (is_in_groups(@groups, slot) and not is_taken(connections, slot))
+  }
+
+  claim are_in_order(result), every card: Int { has_card(result, card) == has_card(@groups, card) }
+
   taken = timeslots_by_card(connections)
   busy_cards = taken.keys().sorted()
   var free = List<Group>()
-  for group in @groups {
-    for piece in group.cards.cut_around(busy_cards) {
+  for at, group in @groups {
+    invariant is_free_up_to(
+      free,
+      @groups,
+      connections,
+      if at == 0 { -1 } else { @groups[at - 1].cards.last },
+    )
+
+    pieces = group.cards.cut_around(busy_cards)
+    proof nothing_is_between(free, self, connections, at)
+    for done, piece in pieces {
+      invariant is_free_up_to(free, @groups, connections, end_of(pieces[..done], group.cards.first))
+
       timeslots = if piece.is_chosen {
         group.timeslots.without(taken[piece.range.first])
       } else {
         group.timeslots
       }
 
+      prove every slot: Slot {
+        if covers(piece.range, slot.card) {
+          is_in(timeslots.ranges, slot.timeslot)
+            == (is_in(group.timeslots.ranges, slot.timeslot) and not is_taken(connections, slot))
+        }
+      }
+
+      proof card_has_one_group(self, at)
       add_group(edit free, Group { cards: piece.range, timeslots })
     }
   }
@@ -72,8 +99,12 @@ pub fn CardList.free(self, connections: [Connection]) -> List<Group> {
 }
 
 fn timeslots_by_card(connections: [Connection]) -> Map<Number, List<Number>> {
+  claim every slot: Slot { is_on_card(result, slot) == is_taken(connections, slot) }
+
   var taken = Map<Number, List<Number>>()
-  for connection in connections {
+  for at, connection in connections {
+    invariant every slot: Slot { is_on_card(taken, slot) == is_taken(connections[..at], slot) }
+
     for slot in [connection.low, connection.high] {
       taken.get_or_insert(slot.card, []).push(slot.timeslot)
     }
@@ -83,6 +114,18 @@ fn timeslots_by_card(connections: [Connection]) -> Map<Number, List<Number>> {
 }
 
 fn add_group(edit groups: List<Group>, take next: Group) {
+  proved require are_in_order(groups), every group in groups { group.cards.last < next.cards.first }
+  claim are_in_order(groups), every group in groups { group.cards.last <= next.cards.last }
+  claim every card: Int {
+    has_card(groups, card) == (has_card(old groups, card) or covers(next.cards, card))
+  }
+
+  claim every slot: Slot {
+    is_in_groups(groups, slot)
+      == (is_in_groups(old groups, slot)
+        or (covers(next.cards, slot.card) and is_in(next.timeslots.ranges, slot.timeslot)))
+  }
+
   if edit groups.last() is some(previous)
       and previous.cards.last == next.cards.first - 1
       and previous.timeslots == next.timeslots {

@@ -31,6 +31,10 @@ pub spec fn takes(connection: Connection, slot: Slot) -> Bool {
   connection.low == slot or connection.high == slot
 }
 
+pub spec fn is_taken(connections: [Connection], slot: Slot) -> Bool {
+  any connection in connections { takes(connection, slot) }
+}
+
 pub spec fn share_a_slot(a: Connection, b: Connection) -> Bool {
   takes(a, b.low) or takes(a, b.high)
 }

@@ -19,12 +19,18 @@ pub fn Range.cut_around(self, chosen: [Number]) -> List<Piece> {
   proved require chosen.is_sorted()
   claim are_pieces_of(result, @first, @last)
   claim every piece in result { is_cut_around(piece, chosen) }
+  claim every number: Int {
+    covers(self, number) == any piece in result { covers(piece.range, number) }
+  }
 
   var pieces = List<Piece>(), done = @first - 1
   while done < @last {
     decreases @last - done
     invariant @first - 1 <= done <= @last, are_pieces_of(pieces, @first, done)
     invariant every piece in pieces { is_cut_around(piece, chosen) }
+    invariant every number: Int {
+      (@first <= number <= done) == any piece in pieces { covers(piece.range, number) }
+    }
 
     first = done + 1
     next = chosen.get(chosen.partition_point(number => number < first))
@@ -73,10 +79,26 @@ pub fn NumberSet.has(self, number: Number) -> Bool {
 }
 
 pub fn NumberSet.without(self, numbers: [Number]) -> NumberSet {
+  claim every number: Number {
+    is_in(result.ranges, number) == (is_in(@ranges, number) and not numbers.has(number))
+  }
+
   sorted = numbers.sorted()
   var left = List<Range>()
-  for range in @ranges {
-    for piece in range.cut_around(sorted) {
+  for at, range in @ranges {
+    invariant every number: Number {
+      is_in(left, number) == (is_in(@ranges[..at], number) and not sorted.has(number))
+    }
+
+    pieces = range.cut_around(sorted)
+    for done, piece in pieces {
+      invariant every number: Number {
+        is_in(left, number)
+          == (not sorted.has(number)
+            and (is_in(@ranges[..at], number)
+              or range.first <= number <= end_of(pieces[..done], range.first)))
+      }
+
       if not piece.is_chosen { left.push(piece.range) }
     }
   }

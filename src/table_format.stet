@@ -1,6 +1,6 @@
 // What the lines of a table mean. Only claims use this, and table_text.stet is proved against it.
-import ./cards { Inventory, is_ruled_out }
-import ./connections { Connection, Slot, share_a_slot }
+import ./cards { Inventory, is_in_groups, is_ruled_out }
+import ./connections { Connection, Slot, share_a_slot, takes }
 import ./marks { has_hidden_slots }
 
 // A line has to be UTF-8, only spaces may follow a carriage return, and `#>>` can't hide a
@@ -48,6 +48,13 @@ pub spec fn is_at_fault(lines: [List<u8>], at: Int, inventory: Inventory?) -> Bo
 
 pub spec fn has_no_fault(lines: [List<u8>], inventory: Inventory?) -> Bool {
   every at in 0..lines.size { not is_at_fault(lines, at, inventory) }
+}
+
+// A timeslot is free if it's listed and no line's connection takes it, even one that's at fault.
+pub spec fn is_free(lines: [List<u8>], slot: Slot, inventory: Inventory?) -> Bool {
+  inventory is some(node) and is_in_groups(node.cards.groups, slot) and not any line in lines {
+    connection_on(line) is some(connection) and takes(connection, slot)
+  }
 }
 
 // The connections on the lines, in order.

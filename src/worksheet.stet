@@ -5,8 +5,8 @@
 // number from one round to the next, and an error can name another line by the editor's number.
 part proofs/worksheet
 
-import ./cards { Group, Inventory, is_ruled_out }
-import ./connections { Connection, Table }
+import ./cards { Group, Inventory, is_in_groups, is_ruled_out }
+import ./connections { Connection, Slot, Table }
 import ./fingerprint { Fingerprint }
 import ./lines {
   add_line, byte_order_mark, has_no_break, is_one_line, is_whole, unicode_breaks_to_lf,
@@ -15,7 +15,7 @@ import ./marks {
   find_mark, first_mark, has_hidden_slots, has_two_slots, is_ascii_without_slash, is_mark_at,
   mark_size, marker,
 }
-import ./table_format { connection_on, connections_on, has_no_fault, is_at_fault }
+import ./table_format { connection_on, connections_on, has_no_fault, is_at_fault, is_free }
 import ./table_text { LineError, are_errors_of, has_error, quotes_order_mark }
 
 const gap = "  "
@@ -50,6 +50,9 @@ pub type Worksheet {
   }
   claim are_errors_of(@typed.line_list(), first_line_number, @inventory, @errors)
   claim every error in @errors { not quotes_order_mark(error.problem) }
+  claim every slot: Slot {
+    is_in_groups(@free, slot) == is_free(@typed.line_list(), slot, @inventory)
+  }
   claim is_whole(@typed), every line in @typed.line_list() { is_plain(line) }
 
 // Checks a table's text, or a worksheet that has come back from the editor.

@@ -1,4 +1,5 @@
 // Sets of card or timeslot numbers. They're kept as ranges, so a wide one costs no more.
+import ./card_format { item_names, list_names }
 import ./connections { Number }
 
 // It includes both ends.
@@ -6,6 +7,10 @@ pub data Range { first: Number, last: Number } where first <= last
 
 pub Range is Shown {
   fn text(self) -> Text {
+    claim is_list_text(result), not result.has(',')
+    claim every number: Int { item_names(result, number) == covers(self, number) }
+
+    proof range_reads_back(self)
     if @first == @last { "{@first}" } else { "{@first}-{@last}" }
   }
 }
@@ -109,11 +114,14 @@ pub fn NumberSet.without(self, numbers: [Number]) -> NumberSet {
 // As a card list has it, such as `2,4-15`.
 pub fn NumberSet.text(self) -> Text {
   claim is_list_text(result)
+  claim every number: Int { list_names(result, number) == is_in(@ranges, number) }
 
   var text = ""
   for at, range in @ranges {
-    invariant is_list_text(text)
+    invariant is_list_text(text), if at == 0 { text.is_empty() }
+    invariant every number: Int { list_names(text, number) == is_in(@ranges[..at], number) }
 
+    proof parts_join(text, ',', range.text())
     if at > 0 { text.push(',') }
     text.add(range.text())
   }
@@ -154,4 +162,12 @@ pub spec fn is_cut_around(piece: Piece, chosen: [Number]) -> Bool {
   } else {
     every number in chosen { not covers(piece.range, number) }
   }
+}
+
+proof fn range_reads_back(range: Range) {
+  spec first = decimal(range.first)
+  spec last = decimal(range.last)
+  claim first.cut('-').0 == first, first.cut('-').1 is none
+  claim (first + "-" + last).cut('-').0 == first, (first + "-" + last).cut('-').1 == last
+  claim first.parse_digits(10) == range.first, last.parse_digits(10) == range.last
 }

@@ -5,6 +5,7 @@
 // number from one round to the next, and an error can name another line by the editor's number.
 part proofs/worksheet
 
+import ./card_format { item_names, list_names }
 import ./cards { Group, Inventory, is_in_groups, is_ruled_out }
 import ./connections { Connection, Slot, Table }
 import ./fingerprint { Fingerprint }
@@ -15,6 +16,7 @@ import ./marks {
   find_mark, first_mark, has_hidden_slots, has_two_slots, is_ascii_without_slash, is_mark_at,
   mark_size, marker,
 }
+import ./numbers { covers, is_in }
 import ./table_format { connection_on, connections_on, has_no_fault, is_at_fault, is_free }
 import ./table_text { LineError, are_errors_of, has_error, quotes_order_mark }
 
@@ -108,6 +110,14 @@ pub fn Worksheet.marked_text(self, origin: Fingerprint) -> List<u8> {
     is_tool_line(result.line_list()[at])
   }
 
+  // The lines after those show a timeslot as free just if it is.
+  claim every slot: Slot {
+    is_free(@typed.line_list(), slot, @inventory)
+      == any at in header_size + @typed.line_list().size..result.line_list().size {
+        shows_as_free(result.line_list()[at], slot)
+      }
+  }
+
   var text = @header(origin)
   errors_by_line = @errors.group_by(error => error.line_number)
   for index, line in @typed.lines() {
@@ -122,26 +132,64 @@ pub fn Worksheet.marked_text(self, origin: Fingerprint) -> List<u8> {
     }
   }
 
-  spec above = text.line_list()
-  for done, group in @free {
-    invariant is_whole(text), text.line_list().size == above.size + done
-    invariant text.line_list()[..above.size] == above
-    invariant every at in above.size..above.size + done { is_tool_line(text.line_list()[at]) }
-
-    add_line(edit text, free_line(group))
+  prove every at, line in @typed.line_list() {
+    is_shown_as(
+      line,
+      is_at_fault(@typed.line_list(), at, @inventory),
+      text.line_list()[header_size + at],
+    )
   }
 
+  add_free_lines(edit text, @free)
   text
 }
 
+fn add_free_lines(edit text: List<u8>, free: [Group]) {
+  proved require is_whole(text)
+  spec above = (old text).line_list()
+  claim text.line_list().size == above.size + free.size
+  claim every at in 0..above.size { text.line_list()[at] == above[at] }
+  claim every at in above.size..text.line_list().size { is_tool_line(text.line_list()[at]) }
+  claim every slot: Slot {
+    is_in_groups(free, slot)
+      == any at in above.size..text.line_list().size { shows_as_free(text.line_list()[at], slot) }
+  }
+
+  for done, group in free {
+    invariant is_whole(text), text.line_list().size == above.size + done
+    invariant text.line_list()[..above.size] == above
+    invariant every at in above.size..above.size + done { is_tool_line(text.line_list()[at]) }
+    invariant every at in 0..done { shows_group(text.line_list()[above.size + at], free[at]) }
+
+    add_line(edit text, free_line(group))
+  }
+}
+
 fn free_line(group: Group) -> Text {
-  claim is_tool_line(result)
+  claim is_tool_line(result), shows_group(result, group)
 
   noun = if group.cards.first == group.cards.last { "card" } else { "cards" }
   timeslots = if group.timeslots.ranges.is_empty() { "none" } else { group.timeslots.text() }
   line = "{marker} free on {noun} {group.cards}: {timeslots}"
   proof plain_words_are_harmless(line)
+  proof free_line_reads_back(line, noun, group.cards.text(), timeslots)
   line
+}
+
+// How the technician reads a line such as `#>> free on cards 5-8: 1-24`.
+pub spec fn shows_as_free(line: [u8], slot: Slot) -> Bool {
+  stripped = line.strip_prefix("#>> free on card ") else line.strip_prefix("#>> free on cards ")
+  rest = stripped else return false
+  (cards, some(after)) = rest.cut(':') else return false
+  timeslots = after.strip_prefix(" ") else return false
+  item_names(cards, slot.card) and list_names(timeslots, slot.timeslot)
+}
+
+spec fn shows_group(line: [u8], group: Group) -> Bool {
+  every slot: Slot {
+    shows_as_free(line, slot)
+      == (covers(group.cards, slot.card) and is_in(group.timeslots.ranges, slot.timeslot))
+  }
 }
 
 pub spec fn is_shown_as(typed: [u8], is_marked: Bool, shown: [u8]) -> Bool {

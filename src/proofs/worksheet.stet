@@ -142,3 +142,18 @@ proof fn slot_has_digits(word: [u8]) {
 
   claim marks.is_slot_word(word, word.find_or_end('/'))
 }
+
+proof fn free_line_reads_back(line: [u8], noun: [u8], cards: [u8], timeslots: [u8]) {
+  require noun == "card" or noun == "cards", not cards.has(':')
+  require line == marker + " free on " + noun + " " + cards + ": " + timeslots
+
+  claim every slot: Slot {
+    shows_as_free(line, slot)
+      == (item_names(cards, slot.card) and list_names(timeslots, slot.timeslot))
+  }
+
+  rest = cards + ": " + timeslots
+  prove rest.find_or_end(':') == cards.size
+  prove (line.strip_prefix("#>> free on card ") else line.strip_prefix("#>> free on cards "))
+    == rest
+}

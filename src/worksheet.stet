@@ -122,6 +122,14 @@ pub fn Worksheet.marked_text(self, origin: Fingerprint) -> List<u8> {
   errors_by_line = @errors.group_by(error => error.line_number)
   for index, line in @typed.lines() {
     invariant is_whole(text), text.line_list().size == header_size + index
+    invariant every at in 0..header_size { is_tool_line(text.line_list()[at]) }
+    invariant every at in 0..index {
+      is_shown_as(
+        @typed.line_list()[at],
+        has_error(@errors, first_line_number + at),
+        text.line_list()[header_size + at],
+      )
+    }
 
     prove errors_by_line.has(first_line_number + index)
       == has_error(@errors, first_line_number + index)
@@ -130,14 +138,6 @@ pub fn Worksheet.marked_text(self, origin: Fingerprint) -> List<u8> {
     } else {
       add_line(edit text, line)
     }
-  }
-
-  prove every at, line in @typed.line_list() {
-    is_shown_as(
-      line,
-      is_at_fault(@typed.line_list(), at, @inventory),
-      text.line_list()[header_size + at],
-    )
   }
 
   add_free_lines(edit text, @free)

@@ -114,10 +114,6 @@ fn groups_of(entries: [Entry]) -> List<Group> {
 
   var groups = List<Group>()
   for at, entry in entries {
-    invariant every slot: Slot {
-      is_in_groups(groups, slot) == is_in_entries(entries[..at], slot)
-    }
-
     for done, cards in entry.cards.ranges {
       invariant every slot: Slot {
         is_in_groups(groups, slot)

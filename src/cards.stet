@@ -21,8 +21,6 @@ pub fn CardList.of(groups: [Group]) -> CardList? {
 
   sorted = groups.sorted_by(group => group.cards.first)
   for at in 1..sorted.size {
-    invariant are_in_order(sorted[..min(at, sorted.size)])
-
     if sorted[at].cards.first <= sorted[at - 1].cards.last { return none }
   }
 

@@ -30,12 +30,9 @@ pub fn Range.cut_around(self, chosen: [Number]) -> List<Piece> {
 
   var pieces = List<Piece>(), done = @first - 1
   while done < @last {
+    // The pieces so far reach as far as `done`. It isn't the next number, which could overflow.
     decreases @last - done
     invariant @first - 1 <= done <= @last, are_pieces_of(pieces, @first, done)
-    invariant every piece in pieces { is_cut_around(piece, chosen) }
-    invariant every number: Int {
-      (@first <= number <= done) == any piece in pieces { covers(piece.range, number) }
-    }
 
     first = done + 1
     next = chosen.get(chosen.partition_point(number => number < first))
@@ -59,7 +56,6 @@ pub fn NumberSet.of(ranges: [Range]) -> NumberSet {
   sorted = ranges.sorted_by(range => range.first)
   var merged = List<Range>()
   for at, range in sorted {
-    invariant are_apart(merged)
     invariant if merged.last() is some(previous) {
       at > 0 and previous.first <= sorted[at - 1].first
     }
@@ -121,7 +117,6 @@ pub fn NumberSet.text(self) -> Text {
     invariant is_list_text(text), if at == 0 { text.is_empty() }
     invariant every number: Int { list_names(text, number) == is_in(@ranges[..at], number) }
 
-    proof parts_join(text, ',', range.text())
     if at > 0 { text.push(',') }
     text.add(range.text())
   }

@@ -143,9 +143,7 @@ fn unlisted_slots(entries: [Entry], inventory: Inventory) -> List<LineError> {
   claim are_unlisted_in(entries, inventory, result)
 
   var errors = List<LineError>()
-  for at, entry in entries {
-    invariant are_unlisted_in(entries[..at], inventory, errors)
-
+  for entry in entries {
     for (slot, part) in inventory.missing_for(entry.connection) {
       errors.push(LineError { line_number: entry.line_number, problem: :not_listed(slot, part) })
     }

@@ -122,7 +122,6 @@ pub fn Worksheet.marked_text(self, origin: Fingerprint) -> List<u8> {
   errors_by_line = @errors.group_by(error => error.line_number)
   for index, line in @typed.lines() {
     invariant is_whole(text), text.line_list().size == header_size + index
-    invariant every at in 0..header_size { is_tool_line(text.line_list()[at]) }
     invariant every at in 0..index {
       is_shown_as(
         @typed.line_list()[at],
@@ -157,9 +156,6 @@ fn add_free_lines(edit text: List<u8>, free: [Group]) {
 
   for done, group in free {
     invariant is_whole(text), text.line_list().size == above.size + done
-    invariant text.line_list()[..above.size] == above
-    invariant every at in above.size..above.size + done { is_tool_line(text.line_list()[at]) }
-    invariant every at in 0..done { shows_group(text.line_list()[above.size + at], free[at]) }
 
     add_line(edit text, free_line(group))
   }
@@ -222,6 +218,8 @@ fn with_mark(line: [u8], errors: [LineError]) -> List<u8> {
   }
 
   marked = concat([line, error_mark, messages])
+
+  // The words in front have no digit, so they can't make a slot with the start of a message.
   proof marks.words_in_front_add_no_slots(
     marked[line.size + gap.size..],
     error_mark.size - gap.size,
@@ -438,7 +436,6 @@ pub proof fn order_marks_go_with_their_mark(typed: [u8], behind: [u8]) {
   spec line = typed + gap + marker + behind
   claim is_ordinary_line(line), typed_part(line) == typed
 
-  lines.order_mark_is_on_one_side(typed, gap + marker)
   front_keeps_its_bytes(typed + gap + marker, behind)
   marked_line_reads_back(typed, without_order_marks(line))
 }

@@ -43,7 +43,6 @@ proof fn marked_line_reads_back(typed: [u8], shown: [u8]) {
   start = typed.size + gap.size
   marks.harmless_mark_is_found(shown[start..])
   marks.mark_is_same_in_suffix(shown, start)
-  lines.order_mark_is_on_one_side(typed, gap)
   prove every at in 0..start { not is_mark_at(shown, at) } by {
     marks.gap_keeps_connection_hidden(typed, shown, at)
   }
@@ -81,16 +80,13 @@ proof fn front_keeps_its_bytes(front: [u8], rest: [u8]) {
 
   claim without_order_marks(front + rest) == front + without_order_marks(rest)
 
-  lines.order_mark_is_on_one_side(front, rest)
   if rest.find_bytes(byte_order_mark) is some(start) {
-    prove every at in 0..front.size { not appears_at(front + rest, byte_order_mark, at) }
     prove every at in 0..rest.size {
       appears_at(front + rest, byte_order_mark, front.size + at)
         == appears_at(rest, byte_order_mark, at)
     }
 
     prove (front + rest).find_bytes(byte_order_mark) == front.size + start
-    prove (front + rest).replace(byte_order_mark, "") == front + rest.replace(byte_order_mark, "")
     front_keeps_its_bytes(front, rest.replace(byte_order_mark, ""))
   }
 }
@@ -116,7 +112,6 @@ proof fn connection_outlasts_cut(kept: [u8], rest: [u8], start: Int, typed: [u8]
   marks.spaces_hide_nothing(kept + typed)
 
   lines.order_mark_is_on_one_side(kept + rest[..start], rest[start..])
-  lines.order_mark_is_on_one_side(rest[start..end], rest[end..])
   lines.order_mark_is_on_one_side(kept + typed, rest[end..])
 }
 
@@ -153,7 +148,6 @@ proof fn free_line_reads_back(line: [u8], noun: [u8], cards: [u8], timeslots: [u
   }
 
   rest = cards + ": " + timeslots
-  prove rest.find_or_end(':') == cards.size
   prove (line.strip_prefix("#>> free on card ") else line.strip_prefix("#>> free on cards "))
     == rest
 }

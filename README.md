@@ -3,7 +3,7 @@
 Opens a node's cross-connect table in your editor, and reopens it with the errors marked until no
 slot is double-assigned. Then it prints the commands to paste into the node's craft terminal.
 
-    xconnect TABLE [--save NEW] [--resume DRAFT] [--editor COMMAND]
+    xconnect TABLE [--cards CARDS] [--save NEW] [--resume DRAFT] [--editor COMMAND]
 
 Build it with `stet build -o tmp/xconnect`, and put that file on your PATH. The editor is the one
 that `--editor` names, or else VISUAL or EDITOR. It has to wait until you close the file, as in
@@ -53,15 +53,49 @@ header.
 |-|-|
 | 0 | The table was accepted, and its commands, if any, were printed. |
 | 1 | You canceled or gave up, TABLE changed meanwhile, or the editor failed or saved UTF-16, Unicode line breaks or an old draft. There are no commands. |
-| 2 | It couldn't start: a wrong option, no editor, or a file that's unreadable, blank, inconsistent, out of date or in the way. |
+| 2 | It couldn't start: a wrong option, no editor, or a file that's unreadable, blank, inconsistent, out of date or in the way, or a card list with errors or no card. |
 | 3 | The new table couldn't be saved, or the commands couldn't all be printed. Don't paste any. |
+
+## Checking against the node's cards
+`--cards` names a file that says which slots the node has:
+
+    1-2 1-15,17-31  # E1
+    5 1-24
+
+Each line has two lists: cards, and the timeslots that can be connected on them. Those slots are
+*listed*. A list has numbers and ranges, with commas between and no spaces. They may overlap, and
+come in any order. A range includes both ends, and can't run backwards. A card can only be on one
+line. Numbers, white space, comments, line ends and encoding are as in TABLE.
+
+CARDS is read once. If it has errors or lists no card, the editor isn't opened. Each error begins
+with its place, as in `cards.txt:2:`.
+
+A new connection is then marked for each slot that isn't listed, and the editor's file ends with
+what's free:
+
+    1/1 2/1  # bank
+    1/2 2/2
+    1/3 2/44  #>> ERROR: slot 2/44: no such timeslot
+    #>> free on card 1: 4-15,17-31
+    #>> free on card 2: 3-15,17-31
+    #>> free on card 5: 1-24
+
+A timeslot is *free* if it's listed and no connection on your lines takes it, even one that's
+marked. A malformed line takes none. The free lines are worked out each time that the editor opens,
+and you can type between or after them.
+
+The list may be out of date, so a connection that TABLE has can stay or be deleted, listed or not.
+Standard error says how many of those that stay are not listed. If you change one end, both slots
+have to be listed.
+
+A draft doesn't record the list. It's checked against the one that you give with `--resume`, if any.
 
 ## Limits
 - The commands are always `disconnect` and `connect`. Nothing checks that your craft terminal takes
   those words.
-- The tool doesn't talk to the node. It trusts TABLE to match it.
-- A slot is two whole numbers from 0 up. The tool doesn't know which cards are fitted, or how many
-  timeslots each has.
+- The tool doesn't talk to the node. It trusts TABLE and CARDS to match it.
+- A slot is two whole numbers from 0 up. Without `--cards`, the tool doesn't know which cards are
+  fitted, or how many timeslots each has.
 - Connections are two-way, so `1/3 2/7` and `2/7 1/3` are the same. A loopback can't be written.
 - A save or a draft that's cut short is taken as whole, so all that's missing is disconnected.
 - An editor that returns at once, such as `code` without `--wait`, counts as closed with no change,
@@ -71,7 +105,8 @@ header.
 ## What's proved and what's tested
 A line is *at fault* if it isn't UTF-8, has a stray carriage return, has two slots behind `#>>`
 other than a mark's own example, is neither blank nor a comment nor a connection, or shares a slot
-with another line. src/table_format.stet says so exactly.
+with another line. With a card list, it's also at fault if its connection isn't in TABLE and takes a
+slot that isn't listed. src/table_format.stet and src/card_format.stet say so exactly.
 
 These are proved, for every text that isn't first refused as blank, as UTF-16 or for its Unicode
 line breaks:
@@ -81,9 +116,9 @@ line breaks:
   after it, and no other line has.
 - Closing a reopened table with no change gives back every byte of your lines, even if they aren't
   UTF-8. So none of the tool's own marks is ever at fault.
-- Reading a save drops the tool's `#>>` text with its indent, byte-order marks and the CR of a CR LF,
-  and nothing else. That's only tested if the save has a connection further along a line than a mark
-  that's dropped, or another CR that's behind `#>>` or ends what you typed.
+- Reading a save drops the tool's `#>>` text with its indent, byte-order marks and the CR of a
+  CR LF, and nothing else. That's only tested if the save has a connection further along a line than
+  a mark that's dropped, or another CR that's behind `#>>` or ends what you typed.
 - A save or a draft isn't accepted if a connection's line is joined on behind `#>>`, however the
   connection is written. That's only tested if the line has a CR or a byte-order mark, and it leaves
   out a mark that you've cut off at `as in`, where `1/3 2/7` would pass for its example.
@@ -105,6 +140,12 @@ line breaks:
 - A connection that's in both tables gets no command, whichever way round it's written.
 - If you stop pasting after any command, no slot carries two connections, and every connection that
   you didn't change is still up.
+- If CARDS is accepted, the slots that count as listed are just those that its lines give.
+- With a card list, no connect names a slot that isn't listed.
+- A card list never gets a connection marked that TABLE has, and never stops a table that only has
+  such connections.
+- The lines at the end of the editor's file show a timeslot as free if, and only if, it's listed and
+  no connection on your lines takes it.
 
 The proofs are about runs that don't crash or run out of memory. They stop at the editor's file and
 at standard output, and the node in them is a model. TABLE isn't locked, so a change to it after
@@ -118,6 +159,9 @@ These are only tested:
 - Telling which files are blank, in UTF-16 or have Unicode line breaks, and whether TABLE is a pipe
   or standard input.
 - The words of each error, and which other line it names.
+- Which card lists are refused, and with which errors.
+- That the free lines have every listed card, in order, and are as few and as short as they can be.
+- The message that counts the connections that are not listed.
 - That TABLE's own text, closed with no change, has the same connections as TABLE.
 - That the disconnects come first, the order among them and among the connects, and which slot a
   command names first.
@@ -125,7 +169,7 @@ These are only tested:
   whole of the `--save` file.
 
 One test pastes the printed text into a separate model of the node for generated tables, and another
-edits 200,000 connections.
+edits 200,000 connections, with and without a card list of 200,000 lines.
 
 These are checked at run time: the limits in package.stet, on which files the tool may use, and that
 a word quoted in an error has no white space. The editor isn't bound by the limits.

@@ -1,7 +1,11 @@
 # Notes
 
 ## Open questions
-None.
+- **What should happen when a move needs a slot that a later move frees?** The ticket asks for the
+  moves in my table's order, each with its two commands together. If I swap two circuits' far ends,
+  or shift a row of them up by one timeslot, that would connect a slot that's still in use. Rule 3
+  comes first, so just those edits get another order, which is given under "Other rules". It keeps
+  each move's commands together, and gives up my table's order. Is that the right one to give up?
 
 ## Rules that always hold
 1. In a table that's accepted, no slot is in more than one connection.
@@ -17,10 +21,17 @@ None.
 10. With a card list, no connect names a slot that isn't listed.
 11. A card list never forces me to change a connection that the node already has.
 12. A timeslot is shown as free if, and only if, it's listed and no connection on my lines takes it.
+13. I get one disconnect for each connection that goes, one connect for each that's new, and no other
+    command.
 
 ## Other rules
-- All the disconnects come first, in the old table's order, and then the connects, in the new one's.
-  So a circuit that's moved is down until its connect is reached.
+- The deletions come first, in TABLE's order. Then come the moves, each as its disconnect and then
+  its connect, and then the additions, both in my table's order. README.md says what a move is.
+- If a move needs a slot that a later move frees, that one is brought forward to just before it, and
+  so on down the chain.
+- If moves need each other's slots in a ring, as in a swap, none can go first. The one that's first
+  in my table is disconnected, the others are moved one by one, and then it's connected. So no more
+  than two moved circuits are ever down at once.
 - A command names the lower slot first, by card and then by timeslot.
 - Leading zeros don't matter: `01/03` is `1/3`.
 - A connection that's listed twice is an error, like any other double assignment.

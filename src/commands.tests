@@ -1,14 +1,4 @@
-import ./connections { Slot }
-
-// These tests use one card, so a pair of timeslots stands for a connection.
-fn joining(a: u8, b: u8) -> Connection {
-  Connection.between(Slot { card: 1, timeslot: a }, Slot { card: 1, timeslot: b })
-    else panic("the test joins two different slots")
-}
-
-fn table_of(pairs: [(u8, u8)]) -> Table {
-  Table.of(pairs.map(((a, b)) => joining(a, b))) else panic("the test's table is consistent")
-}
+import ./one_card { joining, table_of }
 
 fn connect(a: u8, b: u8) -> Command { Command { action: :connect, connection: joining(a, b) } }
 

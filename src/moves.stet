@@ -4,6 +4,17 @@ import ./connections { Connection, Slot, Table }
 // A circuit that keeps one of its ends.
 pub data Move { before: Connection, after: Connection }
 
+// The end that the circuit leaves.
+pub fn Move.freed_slot(self) -> Slot { end_outside(@before, @after) }
+
+// The end that it goes to.
+pub fn Move.needed_slot(self) -> Slot { end_outside(@after, @before) }
+
+fn end_outside(connection: Connection, other: Connection) -> Slot {
+  is_low_shared = connection.low == other.low or connection.low == other.high
+  if is_low_shared { connection.high } else { connection.low }
+}
+
 pub data Changes {
   deletions: List<Connection>,  // They're in the old table's order.
   moves: List<Move>,            // These and the additions are in the new one's.
@@ -39,4 +50,22 @@ fn by_slot(connections: [Connection]) -> Map<Slot, Connection> {
   }
 
   holders
+}
+
+// Keeps the moves in order, except that one which frees a slot is brought in front of the one that
+// needs it. In a ring that can't be done for them all, and the ring's first move comes last.
+pub fn in_working_order(moves: [Move]) -> List<Move> {
+  var unplaced = Map.of(moves, move => (move.freed_slot(), move))
+  var ordered = List<Move>(), chain = List<Move>()
+  for first in moves {
+    var slot = first.freed_slot()
+    while unplaced.swap_remove(slot) is some(move) {
+      chain.push(move)
+      slot = move.needed_slot()
+    }
+
+    while chain.pop() is some(move) { ordered.push(move) }
+  }
+
+  ordered
 }

@@ -33,3 +33,22 @@ test "an old connection that has its move already is passed over" {
   expect changes([(1, 2), (3, 4)], [(1, 5), (2, 3)])
     == Changes { deletions: [], moves: [moving(1, 2, 5), moving(3, 4, 2)], additions: [] }
 }
+
+test "moves stay in order if each needs a slot that's free by then" {
+  moves = [moving(3, 13, 20), moving(1, 11, 21), moving(2, 12, 13)]
+  expect in_working_order(moves) == moves
+  expect in_working_order([]).is_empty()
+}
+
+test "a chain of moves is brought forward, and starts from the end that's free" {
+  (a, b, c) = (moving(1, 11, 12), moving(2, 12, 13), moving(3, 13, 14))
+  (early, late) = (moving(8, 18, 28), moving(9, 19, 29))
+  expect in_working_order([early, a, late, b, c]) == [early, c, b, a, late]
+  expect in_working_order([b, late, a, c]) == [c, b, late, a]
+}
+
+test "a ring of moves ends with its first" {
+  (a, b, c) = (moving(1, 11, 12), moving(2, 12, 13), moving(3, 13, 11))
+  expect in_working_order([a, b, c]) == [c, b, a]
+  expect in_working_order([b, a, c]) == [a, c, b]
+}

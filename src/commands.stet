@@ -3,6 +3,7 @@ part proofs/commands
 
 import ./connections { Connection, Slot, Table, share_a_slot }
 import ./lines { add_line, has_no_break, is_whole }
+import ./moves { Changes, Move, in_working_order }
 import ./table_format { connection_on, slot_named }
 
 pub type Action = disconnect | connect
@@ -34,7 +35,7 @@ pub spec fn are_allowed(start: [Connection], commands: [Command]) -> Bool {
   are_allowed(start, earlier) and is_allowed(start, earlier, last)
 }
 
-// All the disconnects come first, since any connect might need a slot that one of them frees.
+// The deletions come first and the additions last, so only a move can be in another move's way.
 pub fn plan(current: Table, wanted: Table) -> List<Command> {
   // The node ends up with exactly the new table.
   claim every connection: Connection {
@@ -56,31 +57,27 @@ pub fn plan(current: Table, wanted: Table) -> List<Command> {
         and not current.connections.has(command.connection))
   }
 
-  in_current = Set.of(current.connections)
-  in_wanted = Set.of(wanted.connections)
+  changes = Changes.between(current, wanted)
   var commands = List<Command>()
-  for at, connection in current.connections {
-    invariant are_allowed(current.connections, commands)
-    invariant every other: Connection {
-      is_up(current.connections, commands, other)
-        == (in_current.has(other)
-          and (in_wanted.has(other) or not current.connections[..at].has(other)))
-    }
-
-    if not in_wanted.has(connection) { commands.push(Command { action: :disconnect, connection }) }
-  }
-
-  for at, connection in wanted.connections {
-    invariant are_allowed(current.connections, commands)
-    invariant every other: Connection {
-      is_up(current.connections, commands, other)
-        == (in_wanted.has(other) and (in_current.has(other) or wanted.connections[..at].has(other)))
-    }
-
-    if not in_current.has(connection) { commands.push(Command { action: :connect, connection }) }
-  }
-
+  for connection in changes.deletions { commands.push(Command { action: :disconnect, connection }) }
+  add_moves(edit commands, in_working_order(changes.moves))
+  for connection in changes.additions { commands.push(Command { action: :connect, connection }) }
   commands
+}
+
+// A move's two commands are together, unless an earlier move needs the slot that it frees. Then it
+// has to be disconnected early. In working order, that only happens to one move in each ring.
+fn add_moves(edit commands: List<Command>, moves: [Move]) {
+  var still_up = Map.of(moves, move => (move.freed_slot(), move.before))
+  for move in moves {
+    for slot in [move.needed_slot(), move.freed_slot()] {
+      if still_up.swap_remove(slot) is some(connection) {
+        commands.push(Command { action: :disconnect, connection })
+      }
+    }
+
+    commands.push(Command { action: :connect, connection: move.after })
+  }
 }
 
 // How the craft terminal is taken to read a line: an action, and then a connection as a table has

@@ -66,10 +66,10 @@ fn named_drafts(outcome: CommandResult) -> List<List<u8>> {
   names.map(name => read_file_bytes(name) else panic("there's no draft called {name}"))
 }
 
-test "an edit prints the disconnects and then the connects" with scenarios {
+test "an edit prints its commands" with scenarios {
   with_saves(["2/1 1/1\n1/2 2/3\n1/3 2/2\n"], () => {
     expect run_command("node.xc") == CommandResult {
-      stdout: "disconnect 1/2 2/2\ndisconnect 1/3 2/3\nconnect 1/2 2/3\nconnect 1/3 2/2\n",
+      stdout: "disconnect 1/2 2/2\ndisconnect 1/3 2/3\nconnect 1/3 2/2\nconnect 1/2 2/3\n",
     }
 
     expect shown(1) == node
@@ -81,7 +81,7 @@ test "an edit prints the disconnects and then the connects" with scenarios {
 test "the table is reopened with its errors marked until it's consistent" with scenarios {
   with_saves(["1/1 2/1\n1/2 2/1\n", "1/1 2/1\n1/2 2\n", "1/1 2/1\n1/2 2/4\n"], () => {
     expect run_command("node.xc")
-      == CommandResult { stdout: "disconnect 1/2 2/2\ndisconnect 1/3 2/3\nconnect 1/2 2/4\n" }
+      == CommandResult { stdout: "disconnect 1/3 2/3\ndisconnect 1/2 2/2\nconnect 1/2 2/4\n" }
     expect shown(2) == """
       1/1 2/1  #>> ERROR: slot 2/1 is also used on line 6
       1/2 2/1  #>> ERROR: slot 2/1 is also used on line 5
@@ -576,7 +576,7 @@ test "--save writes what was typed, without the marks, for the next change to st
     with scenarios {
   with_saves(["#>> header\n2/1 1/1  # bank\n1/2 2/4  #>> ERROR: old\n", "1/1 2/1\n"], () => {
     expect run_command("node.xc --save new.xc")
-      == CommandResult { stdout: "disconnect 1/2 2/2\ndisconnect 1/3 2/3\nconnect 1/2 2/4\n" }
+      == CommandResult { stdout: "disconnect 1/3 2/3\ndisconnect 1/2 2/2\nconnect 1/2 2/4\n" }
     expect read_file("new.xc") == "2/1 1/1  # bank\n1/2 2/4\n"
     expect run_command("new.xc") == CommandResult { stdout: "disconnect 1/2 2/4\n" }
   })
@@ -966,7 +966,7 @@ test "a draft is checked against the list that comes with --resume, if any" with
 test "connections that aren't listed can stay, and those that do are counted" with scenarios {
   with_card_list(["09/1 1/16  # old card\n1/3 5/3\n"], "1/3 2/3\n1/16 9/1\n9/2 2/2\n", () => {
     expect run_command(with_cards) == CommandResult {
-      stdout: "disconnect 1/3 2/3\ndisconnect 2/2 9/2\nconnect 1/3 5/3\n",
+      stdout: "disconnect 2/2 9/2\ndisconnect 1/3 2/3\nconnect 1/3 5/3\n",
       stderr: "xconnect: keeping 1 connection with a slot that's not listed\n",
     }
 

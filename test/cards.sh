@@ -58,7 +58,7 @@ check 1 '' errors 'sh ed.sh'
 # Connections that aren't listed can stay or go, but can't have just one end changed.
 reset '1/16 9/1\n9/2 9/3\n'
 printf '09/1 1/16  # old card\n1/1 2/1  # bank\n1/2 2/2\n1/3 5/3\n' > edit.xc
-check 0 'disconnect 1/3 2/3\ndisconnect 9/2 9/3\nconnect 1/3 5/3\n' 'not listed' 'cp edit.xc'
+check 0 'disconnect 9/2 9/3\ndisconnect 1/3 2/3\nconnect 1/3 5/3\n' 'not listed' 'cp edit.xc'
 reset '1/16 9/1\n'
 printf '1/1 2/1  # bank\n1/2 2/2\n1/3 2/3\n1/4 9/1\n' > edit.xc
 check 1 '' errors 'cp edit.xc'

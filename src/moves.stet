@@ -21,35 +21,45 @@ pub data Changes {
   additions: List<Connection>,
 }
 
+// An old connection is matched once it's found to stay or to have a move.
 pub fn Changes.between(current: Table, wanted: Table) -> Changes {
-  removed = only_in(current, wanted)
-  var unmoved = by_slot(removed), moves = List<Move>(), additions = List<Connection>()
-  for after in only_in(wanted, current) {
-    if (unmoved.get(after.low) else unmoved.get(after.high)) is some(before) {
-      moves.push(Move { before, after })
-      _ = unmoved.swap_remove(before.low)
-      _ = unmoved.swap_remove(before.high)
+  positions = positions_by_slot(current)
+  var is_matched = List.filled(current.connections.size, false)
+  var moves = List<Move>(), additions = List<Connection>()
+  for after in wanted.connections {
+    found = find_unmatched(after.low, positions, is_matched)
+      else find_unmatched(after.high, positions, is_matched)
+    if found is some(at) {
+      is_matched[at] = true
+      before = current.connections[at]
+      if before != after { moves.push(Move { before, after }) }
     } else {
       additions.push(after)
     }
   }
 
-  Changes { deletions: removed.filter(gone => unmoved.has(gone.low)), moves, additions }
-}
-
-fn only_in(one: Table, other: Table) -> List<Connection> {
-  in_other = Set.of(other.connections)
-  one.connections.filter(connection => not in_other.has(connection))
-}
-
-fn by_slot(connections: [Connection]) -> Map<Slot, Connection> {
-  var holders = Map<Slot, Connection>()
-  for connection in connections {
-    holders[connection.low] = connection
-    holders[connection.high] = connection
+  var deletions = List<Connection>()
+  for at, connection in current.connections {
+    if not is_matched[at] { deletions.push(connection) }
   }
 
-  holders
+  Changes { deletions, moves, additions }
+}
+
+fn find_unmatched(slot: Slot, positions: Map<Slot, Size>, is_matched: [Bool]) -> Size? {
+  at = try positions.get(slot)
+  if is_matched[at] { none } else { at }
+}
+
+fn positions_by_slot(current: Table) -> Map<Slot, Size> {
+  var positions = Map<Slot, Size>()
+  positions.reserve(2 * current.connections.size)
+  for at, connection in current.connections {
+    positions[connection.low] = at
+    positions[connection.high] = at
+  }
+
+  positions
 }
 
 // Keeps the moves in order, except that one which frees a slot is brought in front of the one that

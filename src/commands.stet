@@ -1,9 +1,12 @@
 // Works out the commands that turn one table into another.
-part proofs/commands
+part proofs/commands, proofs/plan
 
 import ./connections { Connection, Slot, Table, share_a_slot }
 import ./lines { add_line, has_no_break, is_whole }
-import ./moves { Changes, Move, in_working_order }
+import ./moves {
+  Changes, Move, are_apart, freed_slots_differ, has_no_repeat, in_working_order, is_moved,
+  is_moved_to,
+}
 import ./table_format { connection_on, slot_named }
 
 pub type Action = disconnect | connect
@@ -59,23 +62,66 @@ pub fn plan(current: Table, wanted: Table) -> List<Command> {
 
   changes = Changes.between(current, wanted)
   var commands = List<Command>()
-  for connection in changes.deletions { commands.push(Command { action: :disconnect, connection }) }
-  add_moves(edit commands, in_working_order(changes.moves))
-  for connection in changes.additions { commands.push(Command { action: :connect, connection }) }
+  for at, connection in changes.deletions {
+    invariant are_allowed(current.connections, commands)
+    invariant every other: Connection {
+      is_up(current.connections, commands, other)
+        == (current.connections.has(other) and not changes.deletions[..at].has(other))
+    }
+
+    commands.push(Command { action: :disconnect, connection })
+  }
+
+  add_moves(edit commands, in_working_order(changes.moves), proof_only(current))
+  for at, connection in changes.additions {
+    invariant are_allowed(current.connections, commands)
+    invariant every other: Connection {
+      is_up(current.connections, commands, other)
+        == (wanted.connections.has(other) and not changes.additions[at..].has(other))
+    }
+
+    commands.push(Command { action: :connect, connection })
+  }
+
   commands
 }
 
 // A move's two commands are together, unless an earlier move needs the slot that it frees. Then it
 // has to be disconnected early. In working order, that only happens to one move in each ring.
-fn add_moves(edit commands: List<Command>, moves: [Move]) {
+fn add_moves(edit commands: List<Command>, moves: [Move], start: ProofOnly<Table>) {
+  proved require are_apart(moves), has_no_repeat(moves)
+  proved require are_allowed(start.connections, commands)
+  proved require every move in moves { is_up(start.connections, commands, move.before) }
+  proved require only_block_each_other(start.connections, commands, moves)
+
+  claim are_allowed(start.connections, commands)
+  claim every other: Connection {
+    is_up(start.connections, commands, other)
+      == (is_moved_to(moves, other)
+        or (is_up(start.connections, old commands, other) and not is_moved(moves, other)))
+  }
+
+  claim every command in commands { (old commands).has(command) or is_part_of(command, moves) }
+
+  spec earlier = commands
   var still_up = Map.of(moves, move => (move.freed_slot(), move.before))
-  for move in moves {
+  proof freed_slots_differ(moves)
+  for done, move in moves {
+    invariant is_midway(start.connections, earlier, commands, moves, done)
+    invariant has_those_up(still_up, start.connections, commands, moves)
+    invariant every made in moves[..done] { not still_up.has(made.freed_slot()) }
+
     for slot in [move.needed_slot(), move.freed_slot()] {
+      proof disconnect_is_safe(start.connections, earlier, commands, moves, done, still_up, slot)
       if still_up.swap_remove(slot) is some(connection) {
         commands.push(Command { action: :disconnect, connection })
       }
+
+      prove is_midway(start.connections, earlier, commands, moves, done)
+      prove has_those_up(still_up, start.connections, commands, moves)
     }
 
+    proof connect_is_safe(start.connections, earlier, commands, moves, done, still_up)
     commands.push(Command { action: :connect, connection: move.after })
   }
 }

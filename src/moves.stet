@@ -1,5 +1,7 @@
 // Sorts the differences between two tables into deletions, moves and additions.
-import ./connections { Connection, Slot, Table }
+part proofs/moves
+
+import ./connections { Connection, Slot, Table, is_consistent, share_a_slot, takes }
 
 // A circuit that keeps one of its ends.
 pub data Move { before: Connection, after: Connection }
@@ -21,12 +23,78 @@ pub data Changes {
   additions: List<Connection>,
 }
 
+pub spec fn is_moved(moves: [Move], connection: Connection) -> Bool {
+  any move in moves { move.before == connection }
+}
+
+pub spec fn is_moved_to(moves: [Move], connection: Connection) -> Bool {
+  any move in moves { move.after == connection }
+}
+
+// Each move keeps just one end, and two moves share no slot before they're made, or afterward.
+pub spec fn are_apart(moves: [Move]) -> Bool {
+  every a in moves {
+    share_a_slot(a.before, a.after) and every b in moves {
+      a.before != b.after
+        and (a == b or not (share_a_slot(a.before, b.before) or share_a_slot(a.after, b.after)))
+    }
+  }
+}
+
+pub spec fn has_no_repeat(moves: [Move]) -> Bool {
+  every later in 0..moves.size {
+    every earlier in 0..later { moves[earlier] != moves[later] }
+  }
+}
+
+pub spec fn is_only_in(one: Table, other: Table, connection: Connection) -> Bool {
+  one.connections.has(connection) and not other.connections.has(connection)
+}
+
 // An old connection is matched once it's found to stay or to have a move.
 pub fn Changes.between(current: Table, wanted: Table) -> Changes {
+  // Each connection that's in just one of the tables is in just one change.
+  claim every move in result.moves {
+    is_only_in(current, wanted, move.before) and is_only_in(wanted, current, move.after)
+  }
+
+  claim every connection: Connection {
+    result.deletions.has(connection)
+      == (is_only_in(current, wanted, connection) and not is_moved(result.moves, connection))
+  }
+
+  claim every connection: Connection {
+    result.additions.has(connection)
+      == (is_only_in(wanted, current, connection) and not is_moved_to(result.moves, connection))
+  }
+
+  claim is_consistent(result.deletions), is_consistent(result.additions)
+  claim are_apart(result.moves), has_no_repeat(result.moves)
+
   positions = positions_by_slot(current)
   var is_matched = List.filled(current.connections.size, false)
   var moves = List<Move>(), additions = List<Connection>()
-  for after in wanted.connections {
+  for done, after in wanted.connections {
+    invariant is_matched.size == current.connections.size
+    invariant every at, connection in current.connections {
+      is_matched[at] == (wanted.connections[..done].has(connection) or is_moved(moves, connection))
+    }
+
+    invariant every move in moves {
+      is_only_in(current, wanted, move.before)
+        and wanted.connections[..done].has(move.after)
+        and not current.connections.has(move.after)
+    }
+
+    invariant every connection: Connection {
+      additions.has(connection)
+        == (wanted.connections[..done].has(connection)
+          and not current.connections.has(connection)
+          and not is_moved_to(moves, connection))
+    }
+
+    invariant is_consistent(additions), are_apart(moves), has_no_repeat(moves)
+
     found = find_unmatched(after.low, positions, is_matched)
       else find_unmatched(after.high, positions, is_matched)
     if found is some(at) {
@@ -40,6 +108,14 @@ pub fn Changes.between(current: Table, wanted: Table) -> Changes {
 
   var deletions = List<Connection>()
   for at, connection in current.connections {
+    invariant is_consistent(deletions)
+    invariant every other: Connection {
+      deletions.has(other)
+        == (current.connections[..at].has(other)
+          and not wanted.connections.has(other)
+          and not is_moved(moves, other))
+    }
+
     if not is_matched[at] { deletions.push(connection) }
   }
 
@@ -52,9 +128,13 @@ fn find_unmatched(slot: Slot, positions: Map<Slot, Size>, is_matched: [Bool]) ->
 }
 
 fn positions_by_slot(current: Table) -> Map<Slot, Size> {
+  claim are_positions(current.connections, result)
+
   var positions = Map<Slot, Size>()
   positions.reserve(2 * current.connections.size)
   for at, connection in current.connections {
+    invariant are_positions(current.connections[..at], positions)
+
     positions[connection.low] = at
     positions[connection.high] = at
   }
@@ -65,16 +145,33 @@ fn positions_by_slot(current: Table) -> Map<Slot, Size> {
 // Keeps the moves in order, except that one which frees a slot is brought in front of the one that
 // needs it. In a ring that can't be done for them all, and the ring's first move comes last.
 pub fn in_working_order(moves: [Move]) -> List<Move> {
+  proved require are_apart(moves)
+
+  // No move is lost or repeated.
+  claim every move: Move { result.has(move) == moves.has(move) }
+  claim has_no_repeat(result)
+
   var unplaced = Map.of(moves, move => (move.freed_slot(), move))
   var ordered = List<Move>(), chain = List<Move>()
-  for first in moves {
+  for done, first in moves {
+    invariant chain.is_empty(), are_shared_out(moves, unplaced, chain, ordered)
+    invariant every move in moves[..done] { not unplaced.has(move.freed_slot()) }
+
     var slot = first.freed_slot()
     while unplaced.swap_remove(slot) is some(move) {
+      invariant are_shared_out(moves, unplaced, chain, ordered)
+      invariant every earlier in moves[..done] { not unplaced.has(earlier.freed_slot()) }
+      invariant slot == first.freed_slot() or not unplaced.has(first.freed_slot())
+
       chain.push(move)
       slot = move.needed_slot()
     }
 
-    while chain.pop() is some(move) { ordered.push(move) }
+    while chain.pop() is some(move) {
+      invariant are_shared_out(moves, unplaced, chain, ordered)
+
+      ordered.push(move)
+    }
   }
 
   ordered

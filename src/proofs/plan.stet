@@ -1,0 +1,99 @@
+// Terms and lemmas to show that the moves' commands are safe.
+part of commands
+
+// Nothing that's up has a slot that a move needs, unless it's to be moved too.
+spec fn only_block_each_other(start: [Connection], commands: [Command], moves: [Move]) -> Bool {
+  every other: Connection {
+    if is_up(start, commands, other) and not is_moved(moves, other) {
+      every move in moves { not share_a_slot(other, move.after) }
+    }
+  }
+}
+
+spec fn is_part_of(command: Command, moves: [Move]) -> Bool {
+  match command.action {
+    :disconnect => is_moved(moves, command.connection)
+    :connect => is_moved_to(moves, command.connection)
+  }
+}
+
+// Since `earlier`, the first `done` moves have been connected, and some have been disconnected.
+spec fn is_midway(
+  start: [Connection],
+  earlier: [Command],
+  commands: [Command],
+  moves: [Move],
+  done: Int,
+) -> Bool {
+  0 <= done <= moves.size
+    and are_allowed(start, commands)
+    and (every command in commands { earlier.has(command) or is_part_of(command, moves) })
+    and every other: Connection {
+      is_moved(moves, other)
+        or is_up(start, commands, other)
+          == (is_moved_to(moves[..done], other) or is_up(start, earlier, other))
+    }
+}
+
+// `still_up` has just the moves' old connections that are up, each under the slot that it frees.
+spec fn has_those_up(
+  still_up: Map<Slot, Connection>,
+  start: [Connection],
+  commands: [Command],
+  moves: [Move],
+) -> Bool {
+  (every slot, connection in still_up {
+    any move in moves { move.freed_slot() == slot and move.before == connection }
+  })
+    and every move in moves {
+      is_up(start, commands, move.before) == still_up.has(move.freed_slot())
+    }
+}
+
+proof fn disconnect_is_safe(
+  start: [Connection],
+  earlier: [Command],
+  commands: [Command],
+  moves: [Move],
+  done: Int,
+  still_up: Map<Slot, Connection>,
+  slot: Slot,
+) {
+  require are_apart(moves), is_midway(start, earlier, commands, moves, done)
+  require has_those_up(still_up, start, commands, moves)
+
+  claim if still_up.get(slot) is some(connection) {
+    is_midway(start, earlier, commands + [Command { action: :disconnect, connection }], moves, done)
+      and every move in moves { (move.before == connection) == (move.freed_slot() == slot) }
+  }
+
+  freed_slots_differ(moves)
+}
+
+proof fn connect_is_safe(
+  start: [Connection],
+  earlier: [Command],
+  commands: [Command],
+  moves: [Move],
+  done: Int,
+  still_up: Map<Slot, Connection>,
+) {
+  require are_apart(moves), has_no_repeat(moves), only_block_each_other(start, earlier, moves)
+  require is_midway(start, earlier, commands, moves, done), done < moves.size
+  require has_those_up(still_up, start, commands, moves)
+  require not still_up.has(moves[done].needed_slot()), not still_up.has(moves[done].freed_slot())
+
+  spec connect = Command { action: :connect, connection: moves[done].after }
+  claim is_midway(start, earlier, commands + [connect], moves, done + 1)
+  claim has_those_up(still_up, start, commands + [connect], moves)
+
+  prove every other in moves {
+    if share_a_slot(other.before, moves[done].after) {
+      other == moves[done] or other.freed_slot() == moves[done].needed_slot()
+    }
+  }
+
+  prove every other in moves[..done] { not share_a_slot(other.after, moves[done].after) }
+  prove is_allowed(start, commands, connect)
+  prove moves[..done + 1] == moves[..done] + [moves[done]]
+}

@@ -38,6 +38,16 @@ pub spec fn are_allowed(start: [Connection], commands: [Command]) -> Bool {
   are_allowed(start, earlier) and is_allowed(start, earlier, last)
 }
 
+// Whether it disconnects something that goes, or connects something that's new.
+pub spec fn is_called_for(current: Table, wanted: Table, command: Command) -> Bool {
+  was_there = current.connections.has(command.connection)
+  is_wanted = wanted.connections.has(command.connection)
+  match command.action {
+    :disconnect => was_there and not is_wanted
+    :connect => is_wanted and not was_there
+  }
+}
+
 // The deletions come first and the additions last, so only a move can be in another move's way.
 pub fn plan(current: Table, wanted: Table) -> List<Command> {
   // The node ends up with exactly the new table.
@@ -59,6 +69,8 @@ pub fn plan(current: Table, wanted: Table) -> List<Command> {
       or (wanted.connections.has(command.connection)
         and not current.connections.has(command.connection))
   }
+
+  claim every command in result { is_called_for(current, wanted, command) }
 
   changes = Changes.between(current, wanted)
   var commands = List<Command>()
@@ -159,6 +171,14 @@ fn Command.line(self) -> Text {
   line = "{@action.name} {@connection.low} {@connection.high}"
   proof command_reads_back(self, line)
   line
+}
+
+// Each connection that goes gets one disconnect, each new one gets one connect, and that's all.
+pub proof fn each_command_comes_once(current: Table, wanted: Table, command: Command) {
+  claim plan(current, wanted).count_of(command)
+    == if is_called_for(current, wanted, command) { 1 } else { 0 }
+
+  allowed_commands_are_not_repeated(current, wanted, plan(current, wanted), command)
 }
 
 // However far the technician gets with pasting, no slot carries two connections.

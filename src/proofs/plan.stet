@@ -1,4 +1,4 @@
-// Terms and lemmas to show that the moves' commands are safe.
+// Terms and lemmas for the proofs about which commands are planned, and in what order.
 part of commands
 
 // Nothing that's up has a slot that a move needs, unless it's to be moved too.
@@ -96,4 +96,24 @@ proof fn connect_is_safe(
   prove every other in moves[..done] { not share_a_slot(other.after, moves[done].after) }
   prove is_allowed(start, commands, connect)
   prove moves[..done + 1] == moves[..done] + [moves[done]]
+}
+
+// No command here undoes another, so the node would refuse one that came a second time.
+proof fn allowed_commands_are_not_repeated(
+  current: Table,
+  wanted: Table,
+  commands: [Command],
+  command: Command,
+) {
+  require are_allowed(current.connections, commands)
+  require every given in commands { is_called_for(current, wanted, given) }
+
+  spec has_effect =
+    is_up(current.connections, commands, command.connection) == (command.action == :connect)
+  claim commands.count_of(command)
+    == if is_called_for(current, wanted, command) and has_effect { 1 } else { 0 }
+
+  if commands.size > 0 {
+    allowed_commands_are_not_repeated(current, wanted, commands[..commands.size - 1], command)
+  }
 }

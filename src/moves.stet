@@ -23,6 +23,35 @@ pub data Changes {
   additions: List<Connection>,
 }
 
+// Each new connection is the move of the old one that had its lower slot, or failing that its
+// higher slot, passing over one that has its move already.
+pub spec fn moves_between(current: [Connection], wanted: [Connection]) -> [Move] {
+  after = wanted.last() else return []
+  earlier = moves_between(current, wanted[..wanted.size - 1])
+  if current.has(after) { return earlier }
+  if unmoved_holder(current, earlier, after.low) is some(before) {
+    return earlier + [Move { before, after }]
+  }
+
+  before = unmoved_holder(current, earlier, after.high) else return earlier
+  earlier + [Move { before, after }]
+}
+
+spec fn unmoved_holder(current: [Connection], moves: [Move], slot: Slot) -> Connection? {
+  holder = current[try current.find_where(connection => takes(connection, slot))]
+  if is_moved(moves, holder) { none } else { holder }
+}
+
+pub spec fn deletions_between(current: [Connection], wanted: [Connection]) -> [Connection] {
+  moves = moves_between(current, wanted)
+  current.filter(connection => not wanted.has(connection) and not is_moved(moves, connection))
+}
+
+pub spec fn additions_between(current: [Connection], wanted: [Connection]) -> [Connection] {
+  moves = moves_between(current, wanted)
+  wanted.filter(connection => not current.has(connection) and not is_moved_to(moves, connection))
+}
+
 pub spec fn is_moved(moves: [Move], connection: Connection) -> Bool {
   any move in moves { move.before == connection }
 }
@@ -53,6 +82,10 @@ pub spec fn is_only_in(one: Table, other: Table, connection: Connection) -> Bool
 
 // An old connection is matched once it's found to stay or to have a move.
 pub fn Changes.between(current: Table, wanted: Table) -> Changes {
+  claim result.moves == moves_between(current.connections, wanted.connections)
+  claim result.deletions == deletions_between(current.connections, wanted.connections)
+  claim result.additions == additions_between(current.connections, wanted.connections)
+
   // Each connection that's in just one of the tables is in just one change.
   claim every move in result.moves {
     is_only_in(current, wanted, move.before) and is_only_in(wanted, current, move.after)
@@ -94,7 +127,12 @@ pub fn Changes.between(current: Table, wanted: Table) -> Changes {
     }
 
     invariant is_consistent(additions), are_apart(moves), has_no_repeat(moves)
+    invariant moves == moves_between(current.connections, wanted.connections[..done])
+    invariant additions == additions_between(current.connections, wanted.connections[..done])
 
+    proof holder_is_found(current, wanted, done, moves, positions, is_matched, after.low)
+    proof holder_is_found(current, wanted, done, moves, positions, is_matched, after.high)
+    proof additions_grow(current.connections, wanted, done)
     found = find_unmatched(after.low, positions, is_matched)
       else find_unmatched(after.high, positions, is_matched)
     if found is some(at) {
@@ -109,6 +147,9 @@ pub fn Changes.between(current: Table, wanted: Table) -> Changes {
   var deletions = List<Connection>()
   for at, connection in current.connections {
     invariant is_consistent(deletions)
+    invariant deletions == current.connections[..at].filter(
+      other => not wanted.connections.has(other) and not is_moved(moves, other)
+    )
     invariant every other: Connection {
       deletions.has(other)
         == (current.connections[..at].has(other)

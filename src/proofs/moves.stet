@@ -35,3 +35,49 @@ pub proof fn freed_slots_differ(moves: [Move]) {
     }
   }
 }
+
+proof fn holder_is_found(
+  current: Table,
+  wanted: Table,
+  done: Int,
+  moves: [Move],
+  positions: Map<Slot, Size>,
+  is_matched: [Bool],
+  slot: Slot,
+) {
+  require 0 <= done < wanted.connections.size, takes(wanted.connections[done], slot)
+  require are_positions(current.connections, positions), is_matched.size == current.connections.size
+  require every at, connection in current.connections {
+    is_matched[at] == (wanted.connections[..done].has(connection) or is_moved(moves, connection))
+  }
+
+  claim unmoved_holder(current.connections, moves, slot)
+    == if positions.get(slot) is some(at) and not is_matched[at] {
+      some(current.connections[at])
+    } else {
+      none
+    }
+}
+
+// A later move never makes an earlier connection stop being an addition.
+proof fn additions_grow(current: [Connection], wanted: Table, done: Int) {
+  require 0 <= done < wanted.connections.size
+
+  spec (earlier, next) = (wanted.connections[..done], wanted.connections[done])
+  spec (moves, more_moves) =
+    (moves_between(current, earlier), moves_between(current, wanted.connections[..done + 1]))
+  claim additions_between(current, wanted.connections[..done + 1])
+    == if current.has(next) or is_moved_to(more_moves, next) {
+      additions_between(current, earlier)
+    } else {
+      additions_between(current, earlier) + [next]
+    }
+
+  prove wanted.connections[..done + 1] == earlier + [next]
+  prove every other in earlier { is_moved_to(moves, other) == is_moved_to(more_moves, other) }
+  filter_same(
+    earlier,
+    other => not current.has(other) and not is_moved_to(moves, other),
+    other => not current.has(other) and not is_moved_to(more_moves, other),
+  )
+}

@@ -4,8 +4,9 @@ part proofs/commands, proofs/plan
 import ./connections { Connection, Slot, Table, share_a_slot }
 import ./lines { add_line, has_no_break, is_whole }
 import ./moves {
-  Changes, Move, are_apart, freed_slots_differ, has_no_repeat, in_working_order, is_moved,
-  is_moved_to,
+  Changes, Move, additions_between, are_apart, can_go_in_order, deletions_between,
+  freed_slots_differ, has_no_repeat, in_working_order, is_moved, is_moved_to, moves_between,
+  needed_slot_is_freed_earlier,
 }
 import ./table_format { connection_on, slot_named }
 
@@ -48,6 +49,18 @@ pub spec fn is_called_for(current: Table, wanted: Table, command: Command) -> Bo
   }
 }
 
+spec fn commands_to(action: Action, connections: [Connection]) -> [Command] {
+  connections.map(connection => Command { action, connection })
+}
+
+// Each move's disconnect, and straight after it the move's connect.
+spec fn in_pairs(moves: [Move]) -> [Command] {
+  last = moves.last() else return []
+  in_pairs(moves[..moves.size - 1])
+    + [Command { action: :disconnect, connection: last.before }]
+    + [Command { action: :connect, connection: last.after }]
+}
+
 // The deletions come first and the additions last, so only a move can be in another move's way.
 pub fn plan(current: Table, wanted: Table) -> List<Command> {
   // The node ends up with exactly the new table.
@@ -72,9 +85,19 @@ pub fn plan(current: Table, wanted: Table) -> List<Command> {
 
   claim every command in result { is_called_for(current, wanted, command) }
 
+  // The order is deletions, moves and additions, unless a move needs a slot that a later one frees.
+  spec moves = moves_between(current.connections, wanted.connections)
+  claim if can_go_in_order(moves) {
+    result
+      == commands_to(:disconnect, deletions_between(current.connections, wanted.connections))
+        + in_pairs(moves)
+        + commands_to(:connect, additions_between(current.connections, wanted.connections))
+  }
+
   changes = Changes.between(current, wanted)
   var commands = List<Command>()
   for at, connection in changes.deletions {
+    invariant commands == commands_to(:disconnect, changes.deletions[..at])
     invariant are_allowed(current.connections, commands)
     invariant every other: Connection {
       is_up(current.connections, commands, other)
@@ -85,7 +108,9 @@ pub fn plan(current: Table, wanted: Table) -> List<Command> {
   }
 
   add_moves(edit commands, in_working_order(changes.moves), proof_only(current))
+  spec earlier = commands
   for at, connection in changes.additions {
+    invariant commands == earlier + commands_to(:connect, changes.additions[..at])
     invariant are_allowed(current.connections, commands)
     invariant every other: Connection {
       is_up(current.connections, commands, other)
@@ -114,6 +139,7 @@ fn add_moves(edit commands: List<Command>, moves: [Move], start: ProofOnly<Table
   }
 
   claim every command in commands { (old commands).has(command) or is_part_of(command, moves) }
+  claim if can_go_in_order(moves) { commands == old commands + in_pairs(moves) }
 
   spec earlier = commands
   var still_up = Map.of(moves, move => (move.freed_slot(), move.before))
@@ -122,6 +148,16 @@ fn add_moves(edit commands: List<Command>, moves: [Move], start: ProofOnly<Table
     invariant is_midway(start.connections, earlier, commands, moves, done)
     invariant has_those_up(still_up, start.connections, commands, moves)
     invariant every made in moves[..done] { not still_up.has(made.freed_slot()) }
+    invariant if can_go_in_order(moves) {
+      commands == earlier + in_pairs(moves[..done])
+        and every later in moves[done..] { still_up.has(later.freed_slot()) }
+    }
+
+    prove if can_go_in_order(moves) {
+      not still_up.has(move.needed_slot()) and still_up.get(move.freed_slot()) == move.before
+    } by {
+      needed_slot_is_freed_earlier(moves, done)
+    }
 
     for slot in [move.needed_slot(), move.freed_slot()] {
       proof disconnect_is_safe(start.connections, earlier, commands, moves, done, still_up, slot)
@@ -175,10 +211,13 @@ fn Command.line(self) -> Text {
 
 // Each connection that goes gets one disconnect, each new one gets one connect, and that's all.
 pub proof fn each_command_comes_once(current: Table, wanted: Table, command: Command) {
-  claim plan(current, wanted).count_of(command)
-    == if is_called_for(current, wanted, command) { 1 } else { 0 }
+  claim if plan(current, wanted) returns planned {
+    planned.count_of(command) == if is_called_for(current, wanted, command) { 1 } else { 0 }
+  }
 
-  allowed_commands_are_not_repeated(current, wanted, plan(current, wanted), command)
+  if plan(current, wanted) returns planned {
+    allowed_commands_are_not_repeated(current, wanted, planned, command)
+  }
 }
 
 // However far the technician gets with pasting, no slot carries two connections.

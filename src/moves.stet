@@ -183,10 +183,19 @@ fn positions_by_slot(current: Table) -> Map<Slot, Size> {
   positions
 }
 
+// Whether no move needs a slot that a later one has yet to free.
+pub spec fn can_go_in_order(moves: [Move]) -> Bool {
+  every later in 0..moves.size {
+    every earlier in 0..later { not share_a_slot(moves[earlier].after, moves[later].before) }
+  }
+}
+
 // Keeps the moves in order, except that one which frees a slot is brought in front of the one that
 // needs it. In a ring that can't be done for them all, and the ring's first move comes last.
 pub fn in_working_order(moves: [Move]) -> List<Move> {
-  proved require are_apart(moves)
+  proved require are_apart(moves), has_no_repeat(moves)
+
+  claim if can_go_in_order(moves) { result == moves }
 
   // No move is lost or repeated.
   claim every move: Move { result.has(move) == moves.has(move) }
@@ -197,12 +206,21 @@ pub fn in_working_order(moves: [Move]) -> List<Move> {
   for done, first in moves {
     invariant chain.is_empty(), are_shared_out(moves, unplaced, chain, ordered)
     invariant every move in moves[..done] { not unplaced.has(move.freed_slot()) }
+    invariant if can_go_in_order(moves) { ordered == moves[..done] }
 
+    proof first_goes_alone(moves, unplaced, ordered, done)
     var slot = first.freed_slot()
     while unplaced.swap_remove(slot) is some(move) {
       invariant are_shared_out(moves, unplaced, chain, ordered)
       invariant every earlier in moves[..done] { not unplaced.has(earlier.freed_slot()) }
       invariant slot == first.freed_slot() or not unplaced.has(first.freed_slot())
+      invariant if can_go_in_order(moves) {
+        (chain.is_empty()
+            and slot == first.freed_slot()
+            and unplaced.get(slot) == first
+            and not unplaced.has(first.needed_slot()))
+          or (chain == [first] and not unplaced.has(slot))
+      }
 
       chain.push(move)
       slot = move.needed_slot()
@@ -210,6 +228,9 @@ pub fn in_working_order(moves: [Move]) -> List<Move> {
 
     while chain.pop() is some(move) {
       invariant are_shared_out(moves, unplaced, chain, ordered)
+      invariant if can_go_in_order(moves) {
+        chain.size <= 1 and ordered + chain == moves[..done + 1]
+      }
 
       ordered.push(move)
     }

@@ -81,3 +81,22 @@ proof fn additions_grow(current: [Connection], wanted: Table, done: Int) {
     other => not current.has(other) and not is_moved_to(more_moves, other),
   )
 }
+
+// If the moves can go in order, a move only needs a slot that an earlier one frees.
+pub proof fn needed_slot_is_freed_earlier(moves: [Move], at: Int) {
+  require are_apart(moves), can_go_in_order(moves), 0 <= at < moves.size
+
+  claim every later in moves[at..] { later.freed_slot() != moves[at].needed_slot() }
+}
+
+proof fn first_goes_alone(moves: [Move], unplaced: Map<Slot, Move>, ordered: [Move], done: Int) {
+  require are_apart(moves), has_no_repeat(moves), 0 <= done < moves.size
+  require are_shared_out(moves, unplaced, [], ordered)
+
+  claim if can_go_in_order(moves) and ordered == moves[..done] {
+    unplaced.get(moves[done].freed_slot()) == moves[done]
+      and not unplaced.has(moves[done].needed_slot())
+  }
+
+  if can_go_in_order(moves) { needed_slot_is_freed_earlier(moves, done) }
+}

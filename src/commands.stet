@@ -4,9 +4,8 @@ part proofs/commands, proofs/plan
 import ./connections { Connection, Slot, Table, share_a_slot }
 import ./lines { add_line, has_no_break, is_whole }
 import ./moves {
-  Changes, Move, additions_between, are_apart, can_go_in_order, deletions_between,
-  freed_slots_differ, has_no_repeat, in_working_order, is_moved, is_moved_to, moves_between,
-  needed_slot_is_freed_earlier,
+  Changes, Move, additions_between, are_apart, can_go_in_order, deletions_between, has_no_repeat,
+  in_working_order, is_moved, is_moved_to, moves_between, needed_slot_is_freed_earlier,
 }
 import ./table_format { connection_on, slot_named }
 
@@ -107,6 +106,13 @@ pub fn plan(current: Table, wanted: Table) -> List<Command> {
     commands.push(Command { action: :disconnect, connection })
   }
 
+  // Once the deletions are gone, all that's up either stays or is moved.
+  prove every other: Connection {
+    if is_up(current.connections, commands, other) and not is_moved(changes.moves, other) {
+      every move in changes.moves { not share_a_slot(other, move.after) }
+    }
+  }
+
   add_moves(edit commands, in_working_order(changes.moves), proof_only(current))
   spec earlier = commands
   for at, connection in changes.additions {
@@ -143,7 +149,6 @@ fn add_moves(edit commands: List<Command>, moves: [Move], start: ProofOnly<Table
 
   spec earlier = commands
   var still_up = Map.of(moves, move => (move.freed_slot(), move.before))
-  proof freed_slots_differ(moves)
   for done, move in moves {
     invariant is_midway(start.connections, earlier, commands, moves, done)
     invariant has_those_up(still_up, start.connections, commands, moves)
@@ -164,9 +169,6 @@ fn add_moves(edit commands: List<Command>, moves: [Move], start: ProofOnly<Table
       if still_up.swap_remove(slot) is some(connection) {
         commands.push(Command { action: :disconnect, connection })
       }
-
-      prove is_midway(start.connections, earlier, commands, moves, done)
-      prove has_those_up(still_up, start.connections, commands, moves)
     }
 
     proof connect_is_safe(start.connections, earlier, commands, moves, done, still_up)

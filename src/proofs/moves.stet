@@ -26,16 +26,6 @@ spec fn are_shared_out(
     and has_no_repeat(ordered)
 }
 
-pub proof fn freed_slots_differ(moves: [Move]) {
-  require are_apart(moves)
-
-  claim every a in moves {
-    every b in moves {
-      a == b or (a.freed_slot() != b.freed_slot() and a.before != b.before)
-    }
-  }
-}
-
 proof fn holder_is_found(
   current: Table,
   wanted: Table,
@@ -73,8 +63,6 @@ proof fn additions_grow(current: [Connection], wanted: Table, done: Int) {
       additions_between(current, earlier) + [next]
     }
 
-  prove wanted.connections[..done + 1] == earlier + [next]
-  prove every other in earlier { is_moved_to(moves, other) == is_moved_to(more_moves, other) }
   filter_same(
     earlier,
     other => not current.has(other) and not is_moved_to(moves, other),
@@ -97,6 +85,4 @@ proof fn first_goes_alone(moves: [Move], unplaced: Map<Slot, Move>, ordered: [Mo
     unplaced.get(moves[done].freed_slot()) == moves[done]
       and not unplaced.has(moves[done].needed_slot())
   }
-
-  if can_go_in_order(moves) { needed_slot_is_freed_earlier(moves, done) }
 }

@@ -66,8 +66,6 @@ proof fn disconnect_is_safe(
     is_midway(start, earlier, commands + [Command { action: :disconnect, connection }], moves, done)
       and every move in moves { (move.before == connection) == (move.freed_slot() == slot) }
   }
-
-  freed_slots_differ(moves)
 }
 
 proof fn connect_is_safe(
@@ -86,16 +84,6 @@ proof fn connect_is_safe(
   spec connect = Command { action: :connect, connection: moves[done].after }
   claim is_midway(start, earlier, commands + [connect], moves, done + 1)
   claim has_those_up(still_up, start, commands + [connect], moves)
-
-  prove every other in moves {
-    if share_a_slot(other.before, moves[done].after) {
-      other == moves[done] or other.freed_slot() == moves[done].needed_slot()
-    }
-  }
-
-  prove every other in moves[..done] { not share_a_slot(other.after, moves[done].after) }
-  prove is_allowed(start, commands, connect)
-  prove moves[..done + 1] == moves[..done] + [moves[done]]
 }
 
 // No command here undoes another, so the node would refuse one that came a second time.

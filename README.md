@@ -27,8 +27,8 @@ Change `1/3 2/3` to `1/3 2/2`, save and quit, and it prints:
 
     disconnect 1/2 2/2
     disconnect 1/3 2/3
-    connect 1/2 2/3
     connect 1/3 2/2
+    connect 1/2 2/3
 
 Text behind `#>>` is the tool's, and is dropped. But if a connection ends up there, as when you join
 two lines, it's an error until you move it or delete it. One behind a plain `#` counts as deleted.
@@ -55,6 +55,27 @@ header.
 | 1 | You canceled or gave up, TABLE changed meanwhile, or the editor failed or saved UTF-16, Unicode line breaks or an old draft. There are no commands. |
 | 2 | It couldn't start: a wrong option, no editor, or a file that's unreadable, blank, inconsistent, out of date or in the way, or a card list with errors or no card. |
 | 3 | The new table couldn't be saved, or the commands couldn't all be printed. Don't paste any. |
+
+## The order of the commands
+A circuit that keeps one end is reconnected straight away:
+
+    disconnect 1/1 2/1
+    connect 1/1 3/1
+    disconnect 1/2 2/2
+    connect 1/2 3/2
+
+Take the connections that TABLE doesn't have, in your table's order. Each is the *move* of the old
+connection that had its lower slot, or failing that its higher slot, passing over one that has its
+move already. Lower means by card and then by timeslot. An old connection that goes and has no move
+is a *deletion*, and a new one that isn't a move is an *addition*. The order is:
+
+1. The deletions, in TABLE's order.
+2. The moves, in your table's order, each as its disconnect and then its connect.
+3. The additions, in your table's order.
+
+A slot that's in use is never connected, so if a move needs a slot that a later move frees, the
+later one is brought forward to just before it. If moves need each other's slots in a *ring*, as in
+the swap above, the first of them is disconnected, and stays down until the others have been moved.
 
 ## Checking against the node's cards
 `--cards` names a file that says which slots the node has:
@@ -138,6 +159,10 @@ line breaks:
 - Applying the commands to the old table gives exactly the new one.
 - Each connect finds both of its slots free, and each disconnect finds its connection there.
 - A connection that's in both tables gets no command, whichever way round it's written.
+- Each connection that goes gets one disconnect, each new one gets one connect, and there's no other
+  command.
+- Unless a move needs a slot that a later move frees, the order is exactly the deletions, the moves
+  and the additions, as they're described above.
 - If you stop pasting after any command, no slot carries two connections, and every connection that
   you didn't change is still up.
 - If CARDS is accepted, the slots that count as listed are just those that its lines give.
@@ -163,13 +188,14 @@ These are only tested:
 - That the free lines have every listed card, in order, and are as few and as short as they can be.
 - The message that counts the connections that are not listed.
 - That TABLE's own text, closed with no change, has the same connections as TABLE.
-- That the disconnects come first, the order among them and among the connects, and which slot a
-  command names first.
+- The order when a move needs a slot that a later move frees: that only one circuit in each ring
+  waits for its connect, and that no more than two moved circuits are down at once.
+- Which of two slots is the lower, and that TABLE's order is the one that it had when first read.
 - That kills, power cuts and disk faults leave TABLE alone, and never give commands without the
   whole of the `--save` file.
 
-One test pastes the printed text into a separate model of the node for generated tables, and another
-edits 200,000 connections, with and without a card list of 200,000 lines.
+One test pastes the printed text into a separate model of the node for generated tables. Others edit
+200,000 connections, with and without a card list of 200,000 lines, and move a million.
 
 These are checked at run time: the limits in package.stet, on which files the tool may use, and that
 a word quoted in an error has no white space. The editor isn't bound by the limits.

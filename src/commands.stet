@@ -106,14 +106,14 @@ pub fn plan(current: Table, wanted: Table) -> List<Command> {
     commands.push(Command { action: :disconnect, connection })
   }
 
-  // Once the deletions are gone, all that's up either stays or is moved.
-  prove every other: Connection {
-    if is_up(current.connections, commands, other) and not is_moved(changes.moves, other) {
-      every move in changes.moves { not share_a_slot(other, move.after) }
-    }
-  }
+  ordered = in_working_order(changes.moves)
 
-  add_moves(edit commands, in_working_order(changes.moves), proof_only(current))
+  // Once the deletions are gone, all that's up either stays or is moved.
+  prove only_block_each_other(current.connections, commands, changes.moves)
+
+  // That holds in any order, as does all else that's known about the moves.
+  proof order_is_ignored(current.connections, commands, changes.moves, ordered)
+  add_moves(edit commands, ordered, proof_only(current))
   spec earlier = commands
   for at, connection in changes.additions {
     invariant commands == earlier + commands_to(:connect, changes.additions[..at])

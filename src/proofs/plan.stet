@@ -10,6 +10,22 @@ spec fn only_block_each_other(start: [Connection], commands: [Command], moves: [
   }
 }
 
+proof fn order_is_ignored(
+  start: [Connection],
+  commands: [Command],
+  moves: [Move],
+  ordered: [Move],
+) {
+  require every move: Move { ordered.has(move) == moves.has(move) }
+  require are_apart(moves), only_block_each_other(start, commands, moves)
+
+  claim are_apart(ordered), only_block_each_other(start, commands, ordered)
+  claim every other: Connection {
+    is_moved(ordered, other) == is_moved(moves, other)
+      and is_moved_to(ordered, other) == is_moved_to(moves, other)
+  }
+}
+
 spec fn is_part_of(command: Command, moves: [Move]) -> Bool {
   match command.action {
     :disconnect => is_moved(moves, command.connection)

@@ -129,60 +129,69 @@ other than a mark's own example, is neither blank nor a comment nor a connection
 with another line. With a card list, it's also at fault if its connection isn't in TABLE and takes a
 slot that isn't listed. src/table_format.stet and src/card_format.stet say so exactly.
 
-These are proved, for every text that isn't first refused as blank, as UTF-16 or for its Unicode
-line breaks:
-- A table is accepted if, and only if, no line is at fault. It then has just the connections on its
-  lines, and no slot is in more than one of them.
-- The editor is reopened only if what it saved has errors. Each line that's at fault then has a mark
-  after it, and no other line has.
-- Closing a reopened table with no change gives back every byte of your lines, even if they aren't
-  UTF-8. So none of the tool's own marks is ever at fault.
-- Reading a save drops the tool's `#>>` text with its indent, byte-order marks and the CR of a
-  CR LF, and nothing else. That's only tested if the save has a connection further along a line than
-  a mark that's dropped, or another CR that's behind `#>>` or ends what you typed.
-- A save or a draft isn't accepted if a connection's line is joined on behind `#>>`, however the
-  connection is written. That's only tested if the line has a CR or a byte-order mark, and it leaves
-  out a mark that you've cut off at `as in`, where `1/3 2/7` would pass for its example.
-- A save isn't accepted if a digit follows a CR alone, so the header can't hide connections that
-  way.
-- Apart from `--help`, all that the tool prints on standard output is the commands from TABLE's
-  table to the one that the editor last saved. It prints them only if the editor exited with 0 and
-  any `--save` has worked, and `--save` writes just your lines.
-- The editor first shows TABLE, or the draft that `--resume` names. A blank save, draft or TABLE is
-  never taken for a table.
-- There are no commands and no `--save` file unless TABLE was read again after the editor last
-  closed, and had the same connections as at the start. That leaves out a TABLE that's taken for a
-  pipe or standard input.
-- A draft or a save gets no commands if it's found to have another table's fingerprint. Writing,
-  finding and comparing fingerprints are only tested.
-- The printed text reads back as those commands, one on each line.
-- Applying the commands to the old table gives exactly the new one.
+The proofs are about runs that don't crash or run out of memory, and texts that aren't first refused
+as blank, as UTF-16 or for their Unicode line breaks. They stop at the editor's file and at standard
+output, and the node in them is a model that starts with TABLE's connections.
+
+### Proved
+The commands:
+- Applying them to the old table gives exactly the new one.
 - Each connect finds both of its slots free, and each disconnect finds its connection there.
-- A connection that's in both tables gets no command, whichever way round it's written.
 - Each connection that goes gets one disconnect, each new one gets one connect, and there's no other
-  command.
-- Unless a move needs a slot that a later move frees, the order is exactly the deletions, the moves
-  and the additions, as they're described above.
+  command. So one that's in both tables gets none, whichever way round it's written.
 - If you stop pasting after any command, no slot carries two connections, and every connection that
   you didn't change is still up.
-- If CARDS is accepted, the slots that count as listed are just those that its lines give.
-- With a card list, no connect names a slot that isn't listed.
-- A card list never gets a connection marked that TABLE has, and never stops a table that only has
-  such connections.
+- If no move needs a slot that a later move frees, the order is exactly the deletions, the moves and
+  the additions, as they're described above. If even one does, the whole order is only tested, but
+  the rules above are still proved.
+- Apart from `--help`, the tool prints nothing on standard output but the commands from TABLE to the
+  table that the editor last saved, one on each line.
+
+When you get no commands:
+- There are none unless the editor exited with 0, and any `--save` has worked.
+- There are none, and no `--save` file, unless TABLE was read again after the editor last closed,
+  and had the same connections as at the start. A pipe or standard input isn't read again. TABLE
+  isn't locked, so a change after the second reading isn't noticed.
+- There are none from a save, a draft or a TABLE that's found to be blank, or from a save or a draft
+  that's found to have another table's fingerprint.
+
+Checking your table:
+- A table is accepted if, and only if, no line is at fault. It then has just the connections on its
+  lines, and no slot is in more than one of them.
+- The editor first shows TABLE, or the draft that `--resume` names. It's reopened only if what it
+  saved has errors. Each line that's at fault then has a mark after it, and no other line has.
+- Closing a reopened table with no change gives back every byte of your lines, even if they aren't
+  UTF-8. So none of the tool's own marks is ever at fault.
+- `--save` writes just your lines.
+
+Keeping what you typed:
+- Reading a save drops `#>>` text and the gap before it, whoever typed it. It also drops byte-order
+  marks and the CR of a CR LF, and nothing else. The proof leaves out a save that has a connection
+  further along a line than a dropped mark, or a lone CR behind `#>>` or at the end of what you
+  typed. Those are tested.
+- A save or a draft isn't accepted if a connection's line is joined on behind `#>>`, however the
+  connection is written. The proof leaves out a line with a CR or a byte-order mark, which is
+  tested. There's one exception: if you cut a mark off at `as in`, `1/3 2/7` passes for its example.
+- A save isn't accepted if a digit comes straight after a lone CR, as when an editor ends its lines
+  with CR alone.
+
+With a card list:
+- The slots that count as listed are just those that its lines give.
+- No connect names a slot that isn't listed.
+- The list never gets a connection marked that TABLE has, and never stops a table that only has such
+  connections.
 - The lines at the end of the editor's file show a timeslot as free if, and only if, it's listed and
   no connection on your lines takes it.
 
-The proofs are about runs that don't crash or run out of memory. They stop at the editor's file and
-at standard output, and the node in them is a model. TABLE isn't locked, so a change to it after
-the second reading isn't noticed.
-
-These are only tested:
+### Only tested
 - Choosing and running the editor, that its file is private, and that it uses the terminal and
   prints nothing among the commands.
-- That an accepted table goes on to get its commands, and the exit codes.
+- That a table with errors does get reopened, that an accepted one does get its commands, and the
+  exit codes.
 - Giving up, and that your edits are kept in a draft.
 - Telling which files are blank, in UTF-16 or have Unicode line breaks, and whether TABLE is a pipe
   or standard input.
+- Writing, finding and comparing fingerprints.
 - The words of each error, and which other line it names.
 - Which card lists are refused, and with which errors.
 - That the free lines have every listed card, in order, and are as few and as short as they can be.

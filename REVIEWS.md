@@ -55,3 +55,55 @@ These were settled by an earlier ticket, and still behave as README.md says, eac
   slot: `1/3 2/31` became `connect 1/3 2/3`.
 - A TABLE on standard input isn't read again, so `connect 1/4 3/1` came after its file took `3/1`.
 - TABLE's own comments lose all from `#>>` on, so `1/1 2/1  #>> VIP` is saved as `1/1 2/1`.
+
+## 2027-01-07, at cb482e0
+This looked where the review above didn't. It found one more minor bug, which gives no commands and
+loses no edits. The code hasn't changed, so the bug and the gaps above are still open. node.xc is as
+above.
+
+### What was tried
+- 6,000 random card lists, some with the largest numbers, and sessions of up to three saves, against
+  a separate model. The lists that were refused, each mark's words and line number, the free lines,
+  the "not listed" count, the drafts and the `--save` file all matched.
+- Search and replace over the whole file, wrapped lines, no-break spaces and runs of NULs.
+- TABLE, CARDS and drafts from `<(…)`, named pipes and `/dev/fd/3`. Odd `--save` names and TMPDIRs,
+  repeated options, and editors that remove, rename or link their file.
+- Disk errors forced into `fsync`, `rename` and other calls, and a limit on file size. Commands never
+  came without the whole `--save` file.
+- A hangup or SIGTERM with unsaved typing in vim and ed. As much was recovered as without the tool.
+- A million lines with long comments, marks, hidden connections or four errors each, and a card list
+  of a million ranges. The worst took 5.3 s and 1.6 GB.
+
+### Bugs
+1. **Minor: replacing text in my comments can get a valid table refused as an old draft.**
+
+       printf '1/1 2/1  # cut over at 2am\n1/2 2/2\n1/3 2/3\n' > night.xc
+       xconnect night.xc --editor 'sed -i -e s/am/pm/ -e s,2/1,3/1,'
+
+   - Right answer: `disconnect 1/1 2/1` and `connect 1/1 3/1`, with exit 0. The table has no errors,
+     TABLE hasn't changed, and no draft was used. At the least, it mustn't say that TABLE changed.
+   - What it did: it gave no commands (exit 1), and said "the editor saved the header of an old
+     draft, and TABLE has changed since that was begun". The `--resume` that it offered was refused
+     too (exit 2), with "night.xc has changed since …". Deleting the draft's header gets round it.
+   - vim's `:%s/am/pm/` does the same. The replacement also hits the header's fingerprint, and about
+     one table in nine has any given pair of the letters a to p there.
+
+### Gaps for the owner to decide
+Each of these was seen. None breaks a rule as it's written.
+1. **A replacement can also switch the fingerprint off.** After `:%s/am/AM/`, `:w` and `:cq`,
+   `5/1 6/1` was added to TABLE. The draft still had its whole header, but `--resume` took it, and
+   printed `disconnect 5/1 6/1` with exit 0. Without that replacement it's refused.
+2. **Wrapping a marked line can connect the mark's example.** The line `1/4` was marked with
+   `expected two slots, as in 1/3 2/7`, and mended to `1/4 2/4  # the new school on Elm`. vim's `gqq`
+   at 72 columns put `1/3 2/7` on its own line, which gave `connect 1/3 2/7` with exit 0. The line
+   has to break just there, and both slots have to be free.
+3. **Exit 3 can leave the `--save` file, though no command is to be pasted.** With
+   `--save new.xc > /dev/full`, new.xc looks as it does after a good run. Adding the `--resume` that's
+   offered is then refused (exit 2), since new.xc exists.
+4. **A `--save` file in a folder that doesn't exist is only refused after the editing** (exit 3).
+   The edits are kept in a draft.
+5. **`--save` doesn't keep TABLE's permissions.** From a TABLE with mode 600 it wrote one with 644,
+   so `mv new.xc node.xc` lets everyone read the customers' names.
+6. **NULs in a comment are accepted.** A save whose end was zeroed from inside `# bank`, as a crash
+   can leave it, disconnected both later circuits with exit 0. It's like a save that's cut short.
+7. **If `--cards` is given twice, the first list is ignored,** with no warning.

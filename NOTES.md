@@ -56,7 +56,7 @@
   has one is kept as a draft and isn't reopened. TABLE or a draft is refused until they're changed.
 - A carriage return in the middle of a line is an error, even in a comment. So is one at its start.
   The tool's own text stops at one, so what's typed behind it is kept, and its line is marked.
-- A draft is a private file in TMPDIR, or /tmp, and the tool never removes it. If it can't be
+- A draft is a private `.txt` file in TMPDIR, or /tmp, and the tool never removes it. If it can't be
   written, the edits are printed on standard error.
 - If the editor changes a reopened table and then fails, or its save is refused, there are two
   drafts: the file as the editor left it, and then the table as it was reopened.

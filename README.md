@@ -119,6 +119,10 @@ A draft doesn't record the list. It's checked against the one that you give with
   fitted, or how many timeslots each has.
 - Connections are two-way, so `1/3 2/7` and `2/7 1/3` are the same. A loopback can't be written.
 - A save or a draft that's cut short is taken as whole, so all that's missing is disconnected.
+- The editor's file is named `*.txt`, so with vim's default settings a new line holds just what you
+  type. An editor that's set up to continue comments in plain text may begin it with `#`. The tool
+  can't tell that from your own `#`, so the connection counts as deleted. Behind `#>>` it's an
+  error. One that's set up to wrap plain text may split a long line.
 - An editor that returns at once, such as `code` without `--wait`, counts as closed with no change,
   so a valid draft gets its commands unseen. A script that changes a faulty table on every save is
   reopened until Ctrl-C.
@@ -186,6 +190,7 @@ With a card list:
 ### Only tested
 - Choosing and running the editor, that its file is private, and that it uses the terminal and
   prints nothing among the commands.
+- That a line which you open in vim, with its default settings, holds just what you type.
 - That a table with errors does get reopened, that an accepted one does get its commands, and the
   exit codes.
 - Giving up, and that your edits are kept in a draft.

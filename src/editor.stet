@@ -21,11 +21,12 @@ pub type Failure =
   | saved_unicode_break(line_number: Int, draft: Path)
   | saved_old_draft(draft: Path)  // Its header records another table than `origin`.
 
-// Others may share the folder, so the file is private and its name can't be guessed.
+// Others may share the folder, so the file is private and its name can't be guessed. It ends in
+// .txt, or vim would take it for a config file, and begin a new line next to the tool's with `#`.
 pub fn save_temporary(text: [u8]) -> Path {
   claim if succeeds { io.save_private(result, text) returned _ }
 
-  file: Path = "{io.temp_folder()}/xconnect-{codec.hex(Random.bytes(8))}.xc"
+  file: Path = "{io.temp_folder()}/xconnect-{codec.hex(Random.bytes(8))}.txt"
   io.save_private(file, text)
   file
 }

@@ -378,6 +378,30 @@ test "a save in UTF-16 isn't reopened, and is kept as it is until it's converted
   })
 }
 
+// Whether a run was refused, and told of both causes.
+fn is_refused_as_nul_or_utf16(outcome: CommandResult, exit_code: u8) -> Bool {
+  outcome.exit_code == exit_code
+    and outcome.stdout == ""
+    and outcome.stderr.contains("NUL")
+    and outcome.stderr.contains("UTF-16")
+}
+
+const zeroed = "1/1 2/1  # ba" + "\0".repeat(19)
+
+test "a save that's zeroed from inside a comment gets no commands, and is kept" with scenarios {
+  with_saves([zeroed], () => {
+    outcome = run_command("node.xc")
+    expect is_refused_as_nul_or_utf16(outcome, 1)
+    expect named_drafts(outcome) == [zeroed.bytes] and shown(2) is none
+  })
+}
+
+test "a current table that's zeroed from inside a comment is refused" with scenarios {
+  with_saves(["1/1 2/1  # bank\n1/2 3/2\n"], zeroed, () => {
+    expect is_refused_as_nul_or_utf16(run_command("node.xc"), 2) and shown(1) is none
+  })
+}
+
 test "a current table may start with a byte-order mark, and has to be UTF-8" with scenarios {
   with_saves([], "\u{feff}1/1 2/1\r\n", () => {
     expect run_command("node.xc") == CommandResult { stderr: "xconnect: no connections changed\n" }

@@ -402,6 +402,18 @@ test "a current table that's zeroed from inside a comment is refused" with scena
   })
 }
 
+test "one line of UTF-16 isn't reopened, and can't be resumed" with scenarios {
+  wide = "1/1 3/1\n".bytes.flat_map(byte => [0, byte])
+  with_saves([wide], () => {
+    outcome = run_command("node.xc")
+    expect is_refused_as_nul_or_utf16(outcome, 1) and named_drafts(outcome) == [wide]
+
+    write_file("one.xc", wide)
+    expect is_refused_as_nul_or_utf16(run_command("node.xc --resume one.xc"), 2)
+    expect shown(2) is none
+  })
+}
+
 test "a current table may start with a byte-order mark, and has to be UTF-8" with scenarios {
   with_saves([], "\u{feff}1/1 2/1\r\n", () => {
     expect run_command("node.xc") == CommandResult { stderr: "xconnect: no connections changed\n" }

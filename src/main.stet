@@ -118,6 +118,18 @@ claim before io.write_stdout(_) {
     and every io.read_text(_) returned exported { not is_blank(exported) }
 }
 
+// Nor is a file that has a NUL, since a crash may have zeroed some of its connections. `run` has
+// the same claim for a draft.
+claim before editor.open(_) {
+  if last editor.open returned saved { not saved.has(0) }
+}
+
+claim before io.write_stdout(_) {
+  last editor.open returned saved
+    and not saved.has(0)
+    and every io.read_text(_) returned exported { not exported.bytes.has(0) }
+}
+
 // --save writes what was typed, once it's accepted. Apart from that, only temporary files change.
 claim before io.save_new(_, text) {
   last editor.open returned saved
@@ -361,11 +373,13 @@ fn run(options: Options) {
       and connected == parsed
   }
 
-  // With --resume it first shows the draft, which isn't blank or from another table.
+  // With --resume it first shows the draft, which isn't blank or from another table, and has no
+  // NUL.
   claim before editor.open(shown, origin) {
     if options.resume is some(draft) and not editor.open called {
       last io.read(path: draft.path()) returned text
         and not is_blank(text)
+        and not text.has(0)
         and origin.agrees_with(text)
         and last read_inventory returned inventory
         and shown == Worksheet(text, inventory).marked_text(origin)

@@ -414,6 +414,49 @@ test "one line of UTF-16 isn't reopened, and can't be resumed" with scenarios {
   })
 }
 
+table Opening   | bytes: [u8] {
+  plain         | []
+  header        | as_shown("")
+  utf8          | "\u{feff}"
+  big_endian    | [0xfe, 0xff]
+  little_endian | [0xff, 0xfe]
+}
+
+// Some of these would get a file refused for another reason, or taken as blank.
+table Fragment  | bytes: [u8] {
+  connection    | "1/1 2/1"
+  comment       | " # a"
+  mark          | "#>> a"
+  line_end      | "\n"
+  unicode_break | "\u{2028}"
+  latin_1       | [0xfc]
+  inner_mark    | [' ', 0xff, 0xfe]
+}
+
+test "a file is refused as NUL or UTF-16 just if it has a NUL or begins with UTF-16's mark" (
+  opening: Opening,
+  fragments: List<Fragment>,
+  nul_at: u16?,
+  source: Source,
+  crashes: Bool,
+) with scenarios {
+  var text = concat([opening.bytes, concat(fragments.map(fragment => fragment.bytes))])
+  if nul_at is some(at) { text.insert(Int(at) % (text.size + 1), 0) }
+
+  with_saves([], () => {
+    if crashes { write_file("crash-1", "") }
+    outcome = run_with(text, source)
+    if nul_at is none and opening is :plain | :header | :utf8 {
+      expect not outcome.stderr.contains("NUL")
+    } else if source == :save {
+      expect is_refused_as_nul_or_utf16(outcome, 1)
+      expect named_drafts(outcome) == [text] and shown(2) is none
+    } else {
+      expect is_refused_as_nul_or_utf16(outcome, 2) and shown(1) is none
+    }
+  })
+}
+
 test "a current table may start with a byte-order mark, and has to be UTF-8" with scenarios {
   with_saves([], "\u{feff}1/1 2/1\r\n", () => {
     expect run_command("node.xc") == CommandResult { stderr: "xconnect: no connections changed\n" }
@@ -806,7 +849,7 @@ fn rewritten(far_ends: Map<Text, Text>) -> Text {
   "\u{feff}# audited\n#>> a\n{lines.reversed().join("")}"
 }
 
-type Damage = removed | emptied | faulty | not_utf8 | unicode_break
+type Damage = removed | emptied | faulty | not_utf8 | unicode_break | zeroed
 
 fn damage_table(text: Str, damage: Damage) {
   match damage {
@@ -815,6 +858,7 @@ fn damage_table(text: Str, damage: Damage) {
     :faulty => write_file("node.xc", "{text}oops\n")
     :not_utf8 => write_file("node.xc", concat([text, "#", [0xfc]]))
     :unicode_break => write_file("node.xc", "{text}#\u{2028}")
+    :zeroed => write_file("node.xc", "{text}#\0")
   }
 }
 
@@ -973,6 +1017,13 @@ test "a card list that's missing, has errors or lists no card is refused before 
     }
 
     expect shown(1) is none
+  })
+}
+
+test "a comment in CARDS may have a NUL" with scenarios {
+  with_saves([node + "1/4 5/4\n"], () => {
+    write_file("cards.txt", "1-5 1-4  # E1\0\n")
+    expect run_command(with_cards) == CommandResult { stdout: "connect 1/4 5/4\n" }
   })
 }
 

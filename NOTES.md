@@ -23,6 +23,7 @@
 12. A timeslot is shown as free if, and only if, it's listed and no connection on my lines takes it.
 13. I get one disconnect for each connection that goes, one connect for each that's new, and no other
     command.
+14. I get no commands from a save, a draft or a TABLE that has a NUL.
 
 ## Other rules
 - The deletions come first, in TABLE's order. Then come the moves, each as its disconnect and then
@@ -50,8 +51,8 @@
   `expected two slots, as in 1/3 2/7` doesn't count, unless a digit follows it.
 - TABLE has to be UTF-8. A line that comes back from the editor or a draft in another encoding, such
   as Latin-1, is an error, even in a comment. It's reopened with its bytes as they were.
-- A save in UTF-16, or with a line that starts with NUL, isn't reopened, since marks would garble
-  it. There are no commands, and it's kept as a draft, which `--resume` refuses until it's UTF-8.
+- A NUL, or UTF-16's byte-order mark, is reported before anything else about a file. So a save that
+  has one is kept as a draft even if it's otherwise blank, or the editor failed.
 - Unicode's own line breaks (U+0085, U+2028 and U+2029) are refused, even in a comment. A save that
   has one is kept as a draft and isn't reopened. TABLE or a draft is refused until they're changed.
 - A carriage return in the middle of a line is an error, even in a comment. So is one at its start.

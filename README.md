@@ -45,6 +45,10 @@ without changing a table that has errors. If the table had been reopened, your e
 draft, which `--resume` opens again. If the editor dies while it saves, you also get its file. That
 may be cut short, so look it over.
 
+A save, a draft or a TABLE is refused if it has a NUL anywhere, as a crash can leave it, or begins
+with UTF-16's byte-order mark. Such a save isn't reopened, and is kept as a draft, byte for byte.
+Restore what's been zeroed, or convert it to UTF-8, and then resume it.
+
 The header has a fingerprint of the connections that TABLE had when the editing began. If TABLE has
 others now, `--resume` refuses the draft. To use it anyway, bring it up to date and delete its
 header.
@@ -52,8 +56,8 @@ header.
 | Exit code | Meaning |
 |-|-|
 | 0 | The table was accepted, and its commands, if any, were printed. |
-| 1 | You canceled or gave up, TABLE changed meanwhile, or the editor failed or saved UTF-16, Unicode line breaks or an old draft. There are no commands. |
-| 2 | It couldn't start: a wrong option, no editor, or a file that's unreadable, blank, inconsistent, out of date or in the way, or a card list with errors or no card. |
+| 1 | You canceled or gave up, TABLE changed meanwhile, or the editor failed or saved a NUL, UTF-16, Unicode line breaks or an old draft. There are no commands. |
+| 2 | It couldn't start: a wrong option, no editor, or a file that's unreadable, blank, zeroed, in UTF-16, inconsistent, out of date or in the way, or a card list with errors or no card. |
 | 3 | The new table couldn't be saved, or the commands couldn't all be printed. Don't paste any. |
 
 ## The order of the commands
@@ -134,8 +138,8 @@ with another line. With a card list, it's also at fault if its connection isn't 
 slot that isn't listed. src/table_format.stet and src/card_format.stet say so exactly.
 
 The proofs are about runs that don't crash or run out of memory, and texts that aren't first refused
-as blank, as UTF-16 or for their Unicode line breaks. They stop at the editor's file and at standard
-output, and the node in them is a model that starts with TABLE's connections.
+as blank, as UTF-16 or for their NULs or Unicode line breaks. They stop at the editor's file and at
+standard output, and the node in them is a model that starts with TABLE's connections.
 
 ### Proved
 The commands:
@@ -156,6 +160,7 @@ When you get no commands:
 - There are none, and no `--save` file, unless TABLE was read again after the editor last closed,
   and had the same connections as at the start. A pipe or standard input isn't read again. TABLE
   isn't locked, so a change after the second reading isn't noticed.
+- There are none from a save, a draft or a TABLE that has a NUL, and such a save isn't reopened.
 - There are none from a save, a draft or a TABLE that's found to be blank, or from a save or a draft
   that's found to have another table's fingerprint.
 

@@ -18,6 +18,7 @@ pub fn edit_until_consistent(
   claim if succeeds {
     last editor.open returned saved
       and not is_blank(saved)
+      and not saved.has(0)
       and identical(sheet, Worksheet(saved, (old sheet).inventory))
   }
 
@@ -29,6 +30,7 @@ pub fn edit_until_consistent(
     invariant identical(sheet.inventory, (old sheet).inventory)
     invariant if last editor.open returned saved {
       not is_blank(saved)
+        and not saved.has(0)
         and identical(sheet, Worksheet(saved, sheet.inventory))
         and sheet.accepted is none
     }

@@ -17,7 +17,7 @@ pub type Command = Text where not it.is_blank(), "can't be blank"
 pub type Failure =
   | not_set
   | failed(exec.ExitStatus, draft: Path?)  // `draft` has what it saved before it failed.
-  | saved_utf16(draft: Path)
+  | saved_nul_or_utf16(exec.ExitStatus, draft: Path)
   | saved_unicode_break(line_number: Int, draft: Path)
   | saved_old_draft(draft: Path)  // Its header records another table than `origin`.
 
@@ -43,6 +43,7 @@ pub fn open(text: [u8], origin: Fingerprint, chosen: Command?) -> List<u8> {
 
   claim if succeeds { last run_on_terminal returned :exited(0) }
   claim if succeeds { last io.read returned contents and result == contents }
+  claim if succeeds { not result.has(0) }
   claim if succeeds { is_blank(result) or origin.agrees_with(result) }
 
   command = chosen else chosen_in("VISUAL") else chosen_in("EDITOR") else fail Failure.not_set
@@ -50,9 +51,10 @@ pub fn open(text: [u8], origin: Fingerprint, chosen: Command?) -> List<u8> {
   status = run_on_terminal(command, file)
   saved = io.read(file)
 
+  if lines.has_nul_or_is_utf16(saved) { fail Failure.saved_nul_or_utf16(status, file) }
+
   has_edits = saved != text and not is_blank(saved)
   if status != :exited(0) and has_edits { fail Failure.failed(status, file) }
-  if is_utf16(saved) { fail Failure.saved_utf16(file) }
   if has_edits and lines.line_with_unicode_break(saved) is some(line_number) {
     fail Failure.saved_unicode_break(line_number, file)
   }
@@ -64,10 +66,6 @@ pub fn open(text: [u8], origin: Fingerprint, chosen: Command?) -> List<u8> {
   if status != :exited(0) { fail Failure.failed(status, none) }
   saved
 }
-
-// Such a file can't be reopened with marks, since they would leave it readable in no encoding.
-// No table has a line that starts with a NUL, and in UTF-16 nearly every line does.
-pub fn is_utf16(text: [u8]) -> Bool { text.contains("\n\0") }
 
 fn chosen_in(variable: Literal) -> Command? {
   command = try Env.get(variable)

@@ -1,9 +1,15 @@
-// Builds a text a line at a time, so that `lines` reads the same lines back, and finds the line
-// breaks that `lines` would miss.
+// Builds a text a line at a time, so that `lines` reads the same lines back, and finds the texts
+// whose line breaks `lines` would miss.
 
 pub const byte_order_mark = "\u{feff}"
 
 const unicode_breaks: List<Text> = ["\u{85}", "\u{2028}", "\u{2029}"]
+
+// NULs may be where a crash has zeroed some lines, even in a comment. In UTF-16 every digit has
+// one, and marks would leave such a file readable in no encoding.
+pub fn has_nul_or_is_utf16(text: [u8]) -> Bool {
+  text.has(0) or text.starts_with([0xfe, 0xff]) or text.starts_with([0xff, 0xfe])
+}
 
 // The number of the first line that has one of Unicode's own line breaks. An editor may show a new
 // line there, but a comment or a mark would run on past it, and hide the connections that follow.

@@ -52,7 +52,7 @@ claim before io.write_stdout(printed) {
     and last editor.open returned saved
     and last read_inventory returned inventory
     and Worksheet(saved, inventory).accepted is some(wanted)
-    and any io.read_text(_) returned exported {
+    and any read_table(_) returned exported {
       table_text.parse(exported.trim_prefix(byte_order_mark)) returns current
         and printed == commands.script(commands.plan(current, wanted))
     }
@@ -74,10 +74,10 @@ claim before io.write_stdout(_) { is_table_unchanged() }
 claim before io.save_new(_, _) { is_table_unchanged() }
 
 spec fn is_table_unchanged() -> Bool {
-  (last is_stream returned true or after editor.open returned _ { io.read_text returned _ })
-    and last io.read_text returned latest
+  (last is_stream returned true or after editor.open returned _ { read_table returned _ })
+    and last read_table returned latest
     and table_text.parse(latest.trim_prefix(byte_order_mark)) returns now
-    and every io.read_text(_) returned exported {
+    and every read_table(_) returned exported {
       table_text.parse(exported.trim_prefix(byte_order_mark)) returns earlier
         and are_the_same(now, earlier)
     }
@@ -97,7 +97,7 @@ claim before editor.open(shown, origin) {
 // The header has the fingerprint of TABLE as it was at the start, and a save that has another gets
 // no commands. `run` has the same claim for a draft.
 claim before editor.open(_, origin) {
-  last io.read_text returned exported
+  last read_table returned exported
     and table_text.parse(exported.trim_prefix(byte_order_mark)) returns current
     and origin == Fingerprint(current)
 }
@@ -115,7 +115,7 @@ claim before editor.open(_) {
 claim before io.write_stdout(_) {
   last editor.open returned saved
     and not is_blank(saved)
-    and every io.read_text(_) returned exported { not is_blank(exported) }
+    and every read_table(_) returned exported { not is_blank(exported) }
 }
 
 // Nor is a file that has a NUL, since a crash may have zeroed some of its connections. `run` has
@@ -127,7 +127,7 @@ claim before editor.open(_) {
 claim before io.write_stdout(_) {
   last editor.open returned saved
     and not saved.has(0)
-    and every io.read_text(_) returned exported { not exported.bytes.has(0) }
+    and every read_table(_) returned exported { not exported.bytes.has(0) }
 }
 
 // --save writes what was typed, once it's accepted. Apart from that, only temporary files change.
@@ -144,8 +144,27 @@ fn unusable(error: io.Error) -> Failure {
   Failure { exit: :cannot_start, message: error.unquoted() }
 }
 
-fn read_text(path: Path) -> Text {
-  io.read_text(path) catch e { fail unusable(e) }
+const nul_or_utf16_advice = "restore what's been zeroed, or convert it to UTF-8"
+
+// Reads TABLE or a draft.
+fn read_bytes(path: Path) -> List<u8> {
+  text = io.read(path) catch e { fail unusable(e) }
+  if lines.has_nul_or_is_utf16(text) {
+    message = "{path.display()} has a NUL or is in UTF-16, so {nul_or_utf16_advice}"
+    fail Failure { exit: :cannot_start, message }
+  }
+
+  text
+}
+
+fn read_table(path: Path) -> Text {
+  claim if succeeds {
+    last io.read(path: path) returned contents and result.bytes == contents
+  }
+
+  claim if succeeds { not result.bytes.has(0) }
+
+  read_bytes(path).into_text() else fail unusable(io.error(path, :not_utf8))
 }
 
 fn describe_unicode_break(line_number: Int) -> Text {
@@ -161,14 +180,9 @@ fn check_line_breaks(text: [u8], name: Str) {
 
 // A draft has whatever the editor saved, so it may not be UTF-8.
 fn read_draft(path: Path, origin: Fingerprint, table_name: Str) -> List<u8> {
-  text = io.read(path) catch e { fail unusable(e) }
+  text = read_bytes(path)
   if is_blank(text) {
     message = "{path.display()} is blank, so it has no edits to resume"
-    fail Failure { exit: :cannot_start, message }
-  }
-
-  if editor.is_utf16(text) {
-    message = "{path.display()} is in UTF-16, so convert it to UTF-8 first"
     fail Failure { exit: :cannot_start, message }
   }
 
@@ -260,7 +274,7 @@ fn check_unchanged(file: cli.File, exported: Str, current: Table) {
     if is_stream(file.path()) {
       false
     } else {
-      text = read_text(file.path())
+      text = read_table(file.path())
       text == exported or parse_current(text, file.text()).has_same_connections(current)
     }
   } catch refusal {
@@ -288,8 +302,11 @@ fn edit_table(edit sheet: Worksheet, origin: Fingerprint, command: editor.Comman
       editing.Stopped(:canceled) => not_accepted("the edit was canceled")
       editing.Stopped(:gave_up) => not_accepted("the table was closed with its errors unchanged")
       editor.Failure(:failed(status, draft)) => not_accepted("the editor {describe(status)}", draft)
-      editor.Failure(:saved_utf16(draft)) =>
-        not_accepted("the editor saved UTF-16, so convert the draft to UTF-8", draft)
+      editor.Failure(:saved_nul_or_utf16(status, draft)) => {
+        failed = if status == :exited(0) { "" } else { "{describe(status)}, and " }
+        advice = "so open the draft and {nul_or_utf16_advice}"
+        not_accepted("the editor {failed}saved a NUL or UTF-16, {advice}", draft)
+      }
       editor.Failure(:saved_unicode_break(line_number, draft)) => not_accepted(
         "the editor saved {describe_unicode_break(line_number)}, so change it to LF in the draft",
         draft,
@@ -354,11 +371,11 @@ fn keep_edits(sheet: Worksheet, origin: Fingerprint, failure: Failure) -> Failur
 
 fn run(options: Options) {
   // The claims above mean TABLE by these calls. Without --resume it's what the editor first shows.
-  claim before io.read_text(path, _) { path == options.current.path() }
+  claim before read_table(path) { path == options.current.path() }
   claim before is_stream(path) { path == options.current.path() }
   claim before editor.open(shown, origin) {
     if options.resume is none and not editor.open called {
-      last io.read_text returned exported
+      last read_table returned exported
         and last read_inventory returned inventory
         and shown == Worksheet(exported, inventory).marked_text(origin)
     }
@@ -368,7 +385,7 @@ fn run(options: Options) {
   claim before read_inventory(file, connected) {
     not read_inventory called
       and file == options.cards
-      and last io.read_text returned exported
+      and last read_table returned exported
       and table_text.parse(exported.trim_prefix(byte_order_mark)) returns parsed
       and connected == parsed
   }
@@ -392,7 +409,7 @@ fn run(options: Options) {
   claim if succeeds { io.write_stdout returned _ }
 
   can_reread = not is_stream(options.current.path())
-  exported = read_text(options.current.path())
+  exported = read_table(options.current.path())
   current = parse_current(exported, options.current.text())
   if options.save is some(file) { check_name_is_free(file.path()) }
 

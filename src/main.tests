@@ -364,12 +364,14 @@ test "a save in UTF-16 isn't reopened, and is kept as it is until it's converted
     (result, draft) = run_leaving_draft("node.xc")
     expect result == CommandResult {
       exit_code: 1,
-      stderr: "xconnect: no commands: the editor saved UTF-16, so convert the draft to UTF-8\n",
+      stderr: "xconnect: no commands: the editor saved a NUL or UTF-16, "
+        + "so open the draft and restore what's been zeroed, or convert it to UTF-8\n",
     }
 
     expect run_command("node.xc --resume {draft}") == CommandResult {
       exit_code: 2,
-      stderr: "xconnect: {draft} is in UTF-16, so convert it to UTF-8 first\n",
+      stderr: "xconnect: {draft} has a NUL or is in UTF-16, "
+        + "so restore what's been zeroed, or convert it to UTF-8\n",
     }
 
     expect read_file_bytes(draft) == wide and shown(2) is none
@@ -451,6 +453,7 @@ test "a file is refused as NUL or UTF-16 just if it has a NUL or begins with UTF
     } else if source == :save {
       expect is_refused_as_nul_or_utf16(outcome, 1)
       expect named_drafts(outcome) == [text] and shown(2) is none
+      expect outcome.stderr.contains("the editor exited with code 1") == crashes
     } else {
       expect is_refused_as_nul_or_utf16(outcome, 2) and shown(1) is none
     }

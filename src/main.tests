@@ -575,6 +575,25 @@ test "an old draft that's pasted into the editor, header and all, gets no comman
   })
 }
 
+// `node` has the connections that this was begun with.
+const draft_with_am = """
+  #>> Edit the node's cross-connect table.  #>> Started from table egplicfaomkhjnfnllpmmfamfljppmko
+  1/1 2/1  # bank
+  1/2 2/2
+  1/3 2/3
+  1/4 2/4  # at 2am
+
+  """
+
+test "a search and replace doesn't switch off a draft's fingerprint" with scenarios {
+  with_saves([], node + "5/1 6/1\n", () => {
+    write_file("draft.xc", draft_with_am.replace("am", "AM"))
+    outcome = run_command("node.xc --resume draft.xc")
+    expect outcome.exit_code == 2 and outcome.stdout == "" and shown(1) is none
+    expect outcome.stderr.contains("bring it up to date and delete its header")
+  })
+}
+
 test "a draft from before headers had a record opens as it is" with scenarios {
   with_saves([], () => {
     write_file("draft.xc", "#>> Edit the node's cross-connect table.\n1/1 2/1\n1/2 2/2\n")

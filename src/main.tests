@@ -594,6 +594,14 @@ test "a search and replace doesn't switch off a draft's fingerprint" with scenar
   })
 }
 
+test "a draft with TABLE's fingerprint is taken, whatever my own comments say" with scenarios {
+  with_saves([], () => {
+    comment = each("", "# Started from table 7 of the plan\n", "# Started from table  #>> a\n")
+    write_file("draft.xc", draft_with_am + comment)
+    expect run_command("node.xc --resume draft.xc") == CommandResult { stdout: "connect 1/4 2/4\n" }
+  })
+}
+
 test "a draft from before headers had a record opens as it is" with scenarios {
   with_saves([], () => {
     write_file("draft.xc", "#>> Edit the node's cross-connect table.\n1/1 2/1\n1/2 2/2\n")
@@ -966,6 +974,71 @@ test "however a draft was left, it's taken just if TABLE has the connections tha
     } else {
       expect outcome.exit_code == if is_pasted { 1 } else { 2 }
       expect outcome.stderr.contains("has changed")
+    }
+  })
+}
+
+table Key | text: Str {
+  a       | "a"
+  m       | "m"
+  p       | "p"
+  z       | "z"
+  capital | "A"
+  digit   | "2"
+  dot     | "."
+  space   | " "
+}
+
+// What may be done to a fingerprint, as by a search and replace or a slip of the hand.
+type Alteration =
+  | replace_all(Key, List<Key>)
+  | overtype(at: u8, Key)
+  | insert(at: u8, Key)
+  | delete(at: u8, count: u8)
+  | reverse
+
+fn altered(letters: Str, alteration: Alteration) -> Text {
+  (at, count, typed) = match alteration {
+    :replace_all(key, keys) => return letters.replace(key.text, keys.map(by => by.text).join(""))
+    :reverse => return letters.bytes.reversed().utf8_lossy()
+    :overtype(at, key) => (at, 1, key.text)
+    :insert(at, key) => (at, 0, key.text)
+    :delete(at, count) => (at, count, "")
+  }
+
+  start = Int(at) % (letters.size + 1)
+  letters[..start] + typed + letters[min(start + count, letters.size)..]
+}
+
+// Alters the fingerprint that ends the text's first line. Also returns whether it's still whole.
+fn with_altered_fingerprint(text: Str, alterations: [Alteration]) -> (Text, Bool) {
+  original = text.lines()[0].words().last() else panic("the text has a header")
+  var letters = "{original}"
+  for alteration in alterations { letters = altered(letters, alteration) }
+  (text.replace(original, letters), letters.words().first() == original)
+}
+
+test "whatever's done to its fingerprint, a draft is taken just if that's still TABLE's" (
+  old_pairs: List<(SlotNumber, SlotNumber)>,
+  later_pairs: List<(SlotNumber, SlotNumber)>?,
+  alterations: List<Alteration>,
+  handling: Handling,
+) with scenarios {
+  (old_text, old_ends) = model_table(old_pairs)
+  (_, later_ends) = model_table(later_pairs else old_pairs)
+  with_saves([], old_text, () => {
+    (draft, is_whole) = with_altered_fingerprint(leave_draft(:crashing), alterations)
+    write_file("draft.xc", handled(draft, handling))
+    write_file("node.xc", rewritten(later_ends))
+
+    outcome = run_command("node.xc --resume draft.xc")
+    expect outcome.stdout == ""
+    if is_whole and later_ends == old_ends {
+      expect outcome.exit_code == 0
+    } else {
+      expect outcome.exit_code == 2 and shown(2) is none
+      expect outcome.stderr.contains("bring it up to date and delete its header")
+      expect outcome.stderr.contains(if later_ends == old_ends { "altered" } else { "has changed" })
     }
   })
 }

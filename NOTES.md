@@ -24,6 +24,8 @@
 13. I get one disconnect for each connection that goes, one connect for each that's new, and no other
     command.
 14. I get no commands from a save, a draft or a TABLE that has a NUL.
+15. Changing a draft's fingerprint never gets it resumed unchecked, while its header still says
+    `Started from table`.
 
 ## Other rules
 - The deletions come first, in TABLE's order. Then come the moves, each as its disconnect and then
@@ -62,12 +64,13 @@
 - If the editor changes a reopened table and then fails, or its save is refused, there are two
   drafts: the file as the editor left it, and then the table as it was reopened.
 - A blank file is never a draft, and `--resume` refuses one.
-- The header has four lines, and the first ends with a fingerprint of TABLE's connections. A draft
-  is refused if it has another table's anywhere in it. A save that has one, as when an old draft is
-  pasted in, gives no commands (exit 1) and is kept as a draft.
+- The header has four lines, and the first ends with a fingerprint of TABLE's connections. A save
+  that has another table's, as when an old draft is pasted in, gives no commands (exit 1) and is
+  kept as a draft.
+- `Started from table` counts as a header wherever it's behind `#>>`, and each one is checked. In a
+  plain comment it only counts in a draft with no such header, before a word of 16 bytes or more.
 - A draft is a whole table, so one with no fingerprint undoes any change to TABLE since it was made.
-  A fingerprint that's partly deleted counts as none. A failed editor's file is kept as it was left,
-  so it has none if I'd deleted the header.
+  A failed editor's file is kept as it was left, so it has none if I'd deleted the header.
 - TABLE is read again once my table is accepted, even if I changed nothing. It isn't if it's a pipe,
   a socket or a terminal, or is named `/dev/stdin`, `/dev/fd/0` or `/proc/self/fd/0`. A file that
   has since been removed, or replaced by a pipe, has changed.

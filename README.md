@@ -50,8 +50,9 @@ with UTF-16's byte-order mark. Such a save isn't reopened, and is kept as a draf
 Restore what's been zeroed, or convert it to UTF-8, and then resume it.
 
 The header has a fingerprint of the connections that TABLE had when the editing began. If TABLE has
-others now, `--resume` refuses the draft. To use it anyway, bring it up to date and delete its
-header.
+others now, or the fingerprint has been altered or partly deleted, `--resume` refuses the draft. To
+use it anyway, bring it up to date and delete its header. A draft whose header doesn't say
+`Started from table` is resumed unchecked.
 
 | Exit code | Meaning |
 |-|-|
@@ -161,8 +162,8 @@ When you get no commands:
   and had the same connections as at the start. A pipe or standard input isn't read again. TABLE
   isn't locked, so a change after the second reading isn't noticed.
 - There are none from a save, a draft or a TABLE that has a NUL, and such a save isn't reopened.
-- There are none from a save, a draft or a TABLE that's found to be blank, or from a save or a draft
-  that's found to have another table's fingerprint.
+- There are none from a save, a draft or a TABLE that's found to be blank, from a save that's found
+  to have another table's fingerprint, or from a draft that's found to have any but TABLE's.
 
 Checking your table:
 - A table is accepted if, and only if, no line is at fault. It then has just the connections on its

@@ -24,3 +24,23 @@ test "a record that's partly deleted is no record" {
     record[..each(0..record.size)] + each("", "\n#>> Write one connection on each line")
   )
 }
+
+test "a draft's fingerprint is found wherever its header has gone" {
+  (ours, theirs) = (of("1/1 2/1"), of("1/1 2/2"))
+  front = each("#>> ", "1/1 2/1  #>> a  #>> ", "#>> a ", "#>> a\r#>>", "#> ")
+  behind = each("", "\r\n", " a", "#>> a", "1/1 2/1")
+  expect ours.matches_draft(concat([front, ours.record()[4..], behind]))
+  expect not ours.matches_draft(concat([front, theirs.record()[4..], behind]))
+}
+
+test "a draft is refused if any of its headers has lost some of its fingerprint" {
+  ours = of("1/1 2/1")
+  cut = ours.record()[..each("#>> Started from table".size..ours.record().size)]
+  expect not ours.matches_draft(concat([each([], ours.record()), cut, each("", "\n#>> Write")]))
+}
+
+test "the same words in a comment aren't a header" {
+  (ours, theirs) = (of("1/1 2/1"), of("1/1 2/2"))
+  expect ours.matches_draft(each("# Started from table 7\n", "#>> a\r# Started from table\r"))
+  expect ours.matches_draft(concat([ours.record(), "\n#", theirs.record()[3..]]))
+}

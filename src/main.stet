@@ -187,9 +187,10 @@ fn read_draft(path: Path, origin: Fingerprint, table_name: Str) -> List<u8> {
   }
 
   check_line_breaks(text, path.display())
-  if not origin.agrees_with(text) {
+  if not origin.matches_draft(text) {
     message =
-      "{table_name} has changed since {path.display()} was begun, and resuming would undo that. "
+      "either {table_name} has changed since {path.display()} was begun, and resuming would undo "
+        + "that, or the draft's fingerprint has been altered. "
         + "To use the draft anyway, bring it up to date and delete its header"
     fail Failure { exit: :cannot_start, message }
   }
@@ -397,7 +398,7 @@ fn run(options: Options) {
       last io.read(path: draft.path()) returned text
         and not is_blank(text)
         and not text.has(0)
-        and origin.agrees_with(text)
+        and origin.matches_draft(text)
         and last read_inventory returned inventory
         and shown == Worksheet(text, inventory).marked_text(origin)
     }

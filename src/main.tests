@@ -547,8 +547,9 @@ test "a draft is refused once TABLE has changed, until its header is deleted" wi
     write_file("node.xc", node + "5/1 6/1\n")
     expect run_command("node.xc --resume {draft}") == CommandResult {
       exit_code: 2,
-      stderr: "xconnect: node.xc has changed since {draft} was begun, and resuming would undo "
-        + "that. To use the draft anyway, bring it up to date and delete its header\n",
+      stderr: "xconnect: either node.xc has changed since {draft} was begun, and resuming would "
+        + "undo that, or the draft's fingerprint has been altered. "
+        + "To use the draft anyway, bring it up to date and delete its header\n",
     }
 
     expect shown(2) is none

@@ -595,6 +595,15 @@ test "a search and replace doesn't switch off a draft's fingerprint" with scenar
   })
 }
 
+test "a search and replace that hits the fingerprint doesn't stop a save" with scenarios {
+  current = "1/1 2/1  # cut over at 2am\n1/2 2/2\n1/3 2/3\n"
+  expect as_shown(current).lines()[0].contains("am")
+  with_saves([as_shown(current).replace("am", "pm").replace("2/1", "3/1")], current, () => {
+    expect run_command("node.xc")
+      == CommandResult { stdout: "disconnect 1/1 2/1\nconnect 1/1 3/1\n" }
+  })
+}
+
 test "a draft with TABLE's fingerprint is taken, whatever my own comments say" with scenarios {
   with_saves([], () => {
     comment = each("", "# Started from table 7 of the plan\n", "# Started from table  #>> a\n")

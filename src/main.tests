@@ -612,6 +612,20 @@ test "a draft with TABLE's fingerprint is taken, whatever my own comments say" w
   })
 }
 
+test "a draft with a 32-letter fingerprint is taken just if that's TABLE's, even pasted in"
+    with scenarios {
+  (is_pasted, is_out_of_date) = (each(false, true), each(false, true))
+  with_saves([], if is_out_of_date { node + "5/1 6/1\n" } else { node }, () => {
+    outcome = run_with(draft_with_am, if is_pasted { :save } else { :draft })
+    if is_out_of_date {
+      expect outcome.exit_code == (if is_pasted { 1 } else { 2 }) and outcome.stdout == ""
+      expect outcome.stderr.contains(if is_pasted { "old draft" } else { "has changed" })
+    } else {
+      expect outcome == CommandResult { stdout: "connect 1/4 2/4\n" }
+    }
+  })
+}
+
 test "a draft from before headers had a record opens as it is" with scenarios {
   with_saves([], () => {
     write_file("draft.xc", "#>> Edit the node's cross-connect table.\n1/1 2/1\n1/2 2/2\n")
@@ -1049,6 +1063,27 @@ test "whatever's done to its fingerprint, a draft is taken just if that's still 
       expect outcome.exit_code == 2 and shown(2) is none
       expect outcome.stderr.contains("bring it up to date and delete its header")
       expect outcome.stderr.contains(if later_ends == old_ends { "altered" } else { "has changed" })
+    }
+  })
+}
+
+test "whatever's done to the editor's own fingerprint, a save is stopped just by another table's" (
+  pairs: List<(SlotNumber, SlotNumber)>,
+  alterations: List<Alteration>,
+  handling: Handling,
+  has_old_header: Bool,
+) with scenarios {
+  (text, _) = model_table(pairs)
+  with_saves([], text, () => {
+    (saved, _) = with_altered_fingerprint(leave_draft(:crashing), alterations)
+    old_header = if has_old_header { as_shown("") } else { [] }
+    write_file("save-2", concat([handled(saved, handling), "8/1 9/1\n", old_header]))
+
+    outcome = run_command("node.xc")
+    if has_old_header {
+      expect outcome.exit_code == 1 and outcome.stdout == ""
+    } else {
+      expect outcome == CommandResult { stdout: "connect 8/1 9/1\n" }
     }
   })
 }

@@ -65,8 +65,9 @@
   drafts: the file as the editor left it, and then the table as it was reopened.
 - A blank file is never a draft, and `--resume` refuses one.
 - The header has four lines, and the first ends with a fingerprint of TABLE's connections. A save
-  that has another table's, as when an old draft is pasted in, gives no commands (exit 1) and is
-  kept as a draft.
+  that has another table's, whole and unaltered, gives no commands (exit 1) and is kept as a draft.
+- A fingerprint is 36 letters, of which the last 12 are a check on the rest. Older drafts have 32
+  letters from a to p, which count as whole too. It ends at white space, a `#` or a joined-on slot.
 - `Started from table` counts as a header wherever it's behind `#>>`, and each one is checked. In a
   plain comment it only counts in a draft with no such header, before a word of 16 bytes or more.
 - A draft is a whole table, so one with no fingerprint undoes any change to TABLE since it was made.

@@ -54,6 +54,9 @@ others now, or the fingerprint has been altered or partly deleted, `--resume` re
 use it anyway, bring it up to date and delete its header. A draft whose header doesn't say
 `Started from table` is resumed unchecked.
 
+A save that has another table's fingerprint, as when you paste in an old draft, gives no commands.
+Altering the one that the editor was opened with, as a search and replace may, doesn't stop a save.
+
 | Exit code | Meaning |
 |-|-|
 | 0 | The table was accepted, and its commands, if any, were printed. |
@@ -124,6 +127,10 @@ A draft doesn't record the list. It's checked against the one that you give with
   fitted, or how many timeslots each has.
 - Connections are two-way, so `1/3 2/7` and `2/7 1/3` are the same. A loopback can't be written.
 - A save or a draft that's cut short is taken as whole, so all that's missing is disconnected.
+- If you paste in an old draft and then alter its fingerprint, the tool can't tell that from its own
+  being altered. The save is taken, and undoes any change to TABLE since that draft was begun.
+- An older draft's fingerprint is 32 letters from a to p, with no check on them. Any such word passes
+  for one, so it stops a save unless it's TABLE's, even if it came from an alteration.
 - The editor's file is named `*.txt`, so with vim's default settings a new line holds just what you
   type. An editor that's set up to continue comments in plain text may begin it with `#`. The tool
   can't tell that from your own `#`, so the connection counts as deleted. Behind `#>>` it's an

@@ -1,5 +1,9 @@
 // Records in a worksheet's header which connections TABLE had when the editing began.
 //
+// A fingerprint is some hex digits of a SHA-256, written as the letters a to p, and then some check
+// letters from s to z. Those tell another table's fingerprint from one that's been altered. It has
+// no digits, so that replacing a number all through the file leaves it alone.
+//
 // Drafts keep this record, so a change to how it's worked out would have them all refused.
 import sha256
 import ./connections { Table }
@@ -11,12 +15,14 @@ const word_ends = ascii_set(" \t\r\n\u{c}#")
 const line_ends = ascii_set("\r\n")
 const digits = ascii_set("0123456789")
 
-// These are the hex digits of half a SHA-256. They're written as the letters a to p, so that
-// replacing a number all through the file leaves them alone.
-const letter_count = 32
+// Older drafts have more of the hash, and no check. Since there's less of it now, deleting letters
+// can't turn a fingerprint into one of theirs.
+const hash_size = 24
+const check_size = 12
+const older_size = 32
 
-pub type Fingerprint { letters: List<u8> }
-  claim are_letters(@letters)
+pub type Fingerprint { letters: List<u8>, older_letters: List<u8> }
+  claim are_letters(@letters, 'z')
 
 // It depends on nothing but the table's connections, in whatever order they are.
 pub fn Fingerprint.new(current: Table) -> Fingerprint {
@@ -25,12 +31,16 @@ pub fn Fingerprint.new(current: Table) -> Fingerprint {
     listed.add("{connection.low} {connection.high}\n")
   }
 
-  var letters = List<u8>()
-  for byte in sha256.sha256(listed)[..letter_count / 2] {
-    letters.extend(['a' + byte / 16, 'a' + byte % 16])
+  var hash = List<u8>()
+  for byte in sha256.sha256(listed)[..older_size / 2] {
+    hash.extend(['a' + byte / 16, 'a' + byte % 16])
   }
 
-  Fingerprint { letters }
+  Fingerprint { letters: with_check(hash.first_items(hash_size)), older_letters: hash }
+}
+
+fn with_check(hash: [u8]) -> List<u8> {
+  concat([hash, sha256.sha256(hash)[..check_size].map(byte => 's' + byte % 8)])
 }
 
 pub fn Fingerprint.record(self) -> List<u8> {
@@ -45,18 +55,25 @@ pub fn Fingerprint.matches_draft(self, draft: [u8]) -> Bool {
 
   // If a replacement has hit the markers, only its long word tells the header from a comment.
   if recorded.is_empty() {
-    recorded = words_after_label(draft).filter(word => word.size >= letter_count / 2)
+    recorded = words_after_label(draft).filter(word => word.size >= older_size / 2)
   }
 
-  recorded.all(word => word == @letters)
+  recorded.all(word => @is_written_as(word))
 }
 
-// Whether a text has no record of another table.
-pub fn Fingerprint.agrees_with(self, text: [u8]) -> Bool {
-  recorded_in(text).all(word => {
-    recorded = word.first_items(letter_count)
-    recorded == @letters or recorded.size < letter_count or not are_letters(recorded)
-  })
+// Whether a save has no other table's fingerprint. One that's been altered is taken to be this one,
+// which the editor was opened with.
+pub fn Fingerprint.agrees_with(self, save: [u8]) -> Bool {
+  recorded_in(save).all(word => @is_written_as(word) or not is_whole(word))
+}
+
+fn Fingerprint.is_written_as(self, word: [u8]) -> Bool {
+  word == @letters or word == @older_letters
+}
+
+fn is_whole(word: [u8]) -> Bool {
+  word == with_check(word.first_items(hash_size))
+    or (word.size == older_size and are_letters(word, 'p'))
 }
 
 // What the tool's text gives as fingerprints, wherever the header has been moved or joined to.
@@ -73,4 +90,4 @@ fn words_after_label(text: [u8]) -> List<[u8]> {
   })
 }
 
-fn are_letters(text: [u8]) -> Bool { text.all(byte => 'a' <= byte <= 'p') }
+fn are_letters(text: [u8], last: u8) -> Bool { text.all(byte => 'a' <= byte <= last) }

@@ -2,10 +2,14 @@ import ./table_text
 
 fn of(text: Str) -> Fingerprint { Fingerprint(table_text.parse(text)) }
 
-// The letters are from sha256sum, given the three connections in order, each on its own line.
-test "the record is the one that drafts already have" {
-  expect of("2/3 1/10\n1/1 2/1  # bank\n01/02 2/2").record()
-    == "#>> Started from table dnioklgkioapkakihdcgcmdhkcfmeaic"
+const older_record = "#>> Started from table dnioklgkioapkakihdcgcmdhkcfmeaic"
+
+// The letters are from sha256sum, given the three connections in order, each on its own line, and
+// then given the first 24 letters.
+test "the records are those that drafts already have" {
+  ours = of("2/3 1/10\n1/1 2/1  # bank\n01/02 2/2")
+  expect ours.record() == "#>> Started from table dnioklgkioapkakihdcgcmdhxuxwyzswsxts"
+  expect ours.matches_draft(older_record) and ours.agrees_with(older_record)
 }
 
 test "a text agrees unless one of its records is of another table" {
@@ -13,12 +17,12 @@ test "a text agrees unless one of its records is of another table" {
   expect ours.agrees_with(each([], ours.record(), ours.record() + ours.record()))
   expect not ours.agrees_with(concat([
     each([], ours.record()),
-    theirs.record(),
-    each("", "\r\n", "and more", "1/1 2/1"),
+    each(theirs.record(), copy older_record.bytes),
+    each("", "\r\n", " and more", "#>> a", "1/1 2/1"),
   ]))
 }
 
-test "a record that's partly deleted is no record" {
+test "a record that's partly deleted doesn't stop a save" {
   record = of("1/1 2/2").record()
   expect of("1/1 2/1").agrees_with(
     record[..each(0..record.size)] + each("", "\n#>> Write one connection on each line")

@@ -1079,8 +1079,13 @@ test "whatever's done to the editor's own fingerprint, a save is stopped just by
     old_header = if has_old_header { as_shown("") } else { [] }
     write_file("save-2", concat([handled(saved, handling), "8/1 9/1\n", old_header]))
 
+    // Nothing can tell this from the whole fingerprint of an older draft.
+    looks_older = saved.lines()[0].cut_text("from table").1?.words().first() is some(word)
+      and word.size == 32
+      and word.bytes.all(letter => 'a' <= letter <= 'p')
+
     outcome = run_command("node.xc")
-    if has_old_header {
+    if has_old_header or looks_older {
       expect outcome.exit_code == 1 and outcome.stdout == ""
     } else {
       expect outcome == CommandResult { stdout: "connect 8/1 9/1\n" }

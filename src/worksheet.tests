@@ -4,7 +4,7 @@ fn origin() -> Fingerprint { Fingerprint(table_text.parse("# no circuits")) }
 
 test "a consistent table is shown as it was typed, below the header" {
   expect Worksheet("2/7  1/3 # bank\n\n1/4 2/8").marked_text(origin()) == """
-    #>> Edit the node's cross-connect table.  #>> Started from table odlameecjipmbmbejkplpemijjgpljce
+    #>> Edit the node's cross-connect table.  #>> Started from table odlameecjipmbmbejkplpemiwsyywuzyzyyv
     #>> Write one connection on each line, as two slots: CARD/TIMESLOT CARD/TIMESLOT
     #>> Save and quit to check the table. To cancel, delete everything and save.
     #>> # starts a comment, which is kept. Text after #>> is the tool's, and isn't.
@@ -19,7 +19,7 @@ test "errors are marked on their lines, and name other lines by the editor's num
   sheet = Worksheet("1/1 2/1\n1/2 2/2\n2/1 1/1 # again\n1/3\n")
   expect sheet.accepted is none
   expect sheet.marked_text(origin()) == """
-    #>> NOT ACCEPTED: 5 errors, starting on line 5. To give up, quit with no change.  #>> Started from table odlameecjipmbmbejkplpemijjgpljce
+    #>> NOT ACCEPTED: 5 errors, starting on line 5. To give up, quit with no change.  #>> Started from table odlameecjipmbmbejkplpemiwsyywuzyzyyv
     #>> Write one connection on each line, as two slots: CARD/TIMESLOT CARD/TIMESLOT
     #>> Save and quit to check the table. To cancel, delete everything and save.
     #>> # starts a comment, which is kept. Text after #>> is the tool's, and isn't.

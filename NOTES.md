@@ -1,11 +1,7 @@
 # Notes
 
 ## Open questions
-- **What should happen when a move needs a slot that a later move frees?** The ticket asks for the
-  moves in my table's order, each with its two commands together. If I swap two circuits' far ends,
-  or shift a row of them up by one timeslot, that would connect a slot that's still in use. Rule 3
-  comes first, so just those edits get another order, which is given under "Other rules". It keeps
-  each move's commands together, and gives up my table's order. Is that the right one to give up?
+None.
 
 ## Rules that always hold
 1. In a table that's accepted, no slot is in more than one connection.

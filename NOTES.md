@@ -65,7 +65,7 @@ None.
 - A fingerprint is 36 letters, of which the last 12 are a check on the rest. Older drafts have 32
   letters from a to p, which count as whole too. It ends at white space, a `#` or a joined-on slot.
 - `Started from table` counts as a header wherever it's behind `#>>`, and each one is checked. In a
-  plain comment it only counts in a draft with no such header, before a word of 16 bytes or more.
+  plain comment it only counts in a draft with no such header, before a word of 24 letters or more.
 - A draft is a whole table, so one with no fingerprint undoes any change to TABLE since it was made.
   A failed editor's file is kept as it was left, so it has none if I'd deleted the header.
 - TABLE is read again once my table is accepted, even if I changed nothing. It isn't if it's a pipe,

@@ -53,9 +53,11 @@ pub fn Fingerprint.record(self) -> List<u8> {
 pub fn Fingerprint.matches_draft(self, draft: [u8]) -> Bool {
   var recorded = recorded_in(draft)
 
-  // If a replacement has hit the markers, only its long word tells the header from a comment.
+  // If a replacement has hit the markers, only a long run of letters tells a header from a comment.
   if recorded.is_empty() {
-    recorded = words_after_label(draft).filter(word => word.size >= older_size / 2)
+    recorded = words_after_label(draft).filter(word => {
+      word.size >= hash_size and word.all(byte => byte.is_letter())
+    })
   }
 
   recorded.all(word => @is_written_as(word))

@@ -46,5 +46,6 @@ test "a draft is refused if any of its headers has lost some of its fingerprint"
 test "the same words in a comment aren't a header" {
   (ours, theirs) = (of("1/1 2/1"), of("1/1 2/2"))
   expect ours.matches_draft(each("# Started from table 7\n", "#>> a\r# Started from table\r"))
+  expect ours.matches_draft("# Started from table exports/node7-2026-12-01.xc\n")
   expect ours.matches_draft(concat([ours.record(), "\n#", theirs.record()[3..]]))
 }

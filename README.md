@@ -128,9 +128,9 @@ A draft doesn't record the list. It's checked against the one that you give with
 - Connections are two-way, so `1/3 2/7` and `2/7 1/3` are the same. A loopback can't be written.
 - A save or a draft that's cut short is taken as whole, so all that's missing is disconnected.
 - If you paste in an old draft and then alter its fingerprint, the tool can't tell that from its own
-  being altered. The save is taken, and undoes any change to TABLE since that draft was begun.
-- An older draft's fingerprint is 32 letters from a to p, with no check on them. Any such word passes
-  for one, so it stops a save unless it's TABLE's, even if it came from an alteration.
+  being altered. The save may be taken, and undo any change to TABLE since that draft was begun.
+- An older version's fingerprints are 32 letters from a to p, with no check on them. Any such word
+  passes for one, so it stops a save unless it's TABLE's, even if it came from an alteration.
 - The editor's file is named `*.txt`, so with vim's default settings a new line holds just what you
   type. An editor that's set up to continue comments in plain text may begin it with `#`. The tool
   can't tell that from your own `#`, so the connection counts as deleted. Behind `#>>` it's an
@@ -209,7 +209,7 @@ With a card list:
 - Giving up, and that your edits are kept in a draft.
 - Telling which files are blank, in UTF-16 or have Unicode line breaks, and whether TABLE is a pipe
   or standard input.
-- Writing, finding and comparing fingerprints.
+- Writing, finding and comparing fingerprints, and telling a whole one from one that's been altered.
 - The words of each error, and which other line it names.
 - Which card lists are refused, and with which errors.
 - That the free lines have every listed card, in order, and are as few and as short as they can be.

@@ -1034,11 +1034,18 @@ fn altered(letters: Str, alteration: Alteration) -> Text {
   letters[..start] + typed + letters[min(start + count, letters.size)..]
 }
 
+// A run of replacements can multiply the letters without end, so any that passes this is left out.
+const max_altered_size = 2000
+
 // Alters the fingerprint that ends the text's first line. Also returns whether it's still whole.
 fn with_altered_fingerprint(text: Str, alterations: [Alteration]) -> (Text, Bool) {
   original = text.lines()[0].words().last() else panic("the text has a header")
   var letters = "{original}"
-  for alteration in alterations { letters = altered(letters, alteration) }
+  for alteration in alterations {
+    changed = altered(letters, alteration)
+    if changed.size <= max_altered_size { letters = changed }
+  }
+
   (text.replace(original, letters), letters.words().first() == original)
 }
 

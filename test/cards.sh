@@ -1,26 +1,16 @@
 #!/bin/sh
 # Edits with a card list, with real programs as the editor.
 set -eu
-export TMPDIR="$PWD" VISUAL=false
+. "$(dirname "$0")/helpers.sh"
 
-# Starts again, with any more connections that are given.
-reset() {
-  rm -f typo
-  printf '1/1 2/1  # bank\n1/2 2/2\n1/3 2/3\n%b' "${1-}" > node.xc
-  printf '1-2 1-15,17-31  # E1\n5 1-24\n' > cards.txt
-}
+e1_cards='1-2 1-15,17-31  # E1\n5 1-24\n'
+printf '%b' "$e1_cards" > cards.txt
 
-# Takes the exit code, the commands, some words of the message, and the editor.
-check() {
-  code=0
-  "$PROGRAM" node.xc --cards cards.txt --editor "$4" > commands 2> messages < /dev/null || code=$?
-  test "$code" = "$1" || { echo "exit $code with: $4"; cat messages; exit 1; }
-  printf '%b' "$2" | diff - commands
-  test -z "$3" || grep -q "$3" messages
-}
+# As `check`, with the editor in place of the arguments.
+check_with_cards() { check "$1" "$2" "$3" node.xc --cards cards.txt --editor "$4"; }
 
 # A typo is marked, and then mended.
-reset
+reset_table
 cat > ed.sh <<'END'
 if [ ! -e typo ]; then
   touch typo
@@ -32,14 +22,15 @@ else
   sed -i.old 's,^1/3 2/44,1/3 2/4,' "$1"
 fi
 END
-check 0 'disconnect 1/3 2/3\nconnect 1/3 2/4\n' '' 'sh ed.sh'
+check_with_cards 0 'disconnect 1/3 2/3\nconnect 1/3 2/4\n' '' 'sh ed.sh'
 
 # A range includes both of its ends.
 { cat node.xc; printf '1/15 5/24\n5/1 1/17\n02/031 1/31\n'; } > edit.xc
-check 0 'connect 1/15 5/24\nconnect 1/17 5/1\nconnect 1/31 2/31\n' '' 'cp edit.xc'
+check_with_cards 0 'connect 1/15 5/24\nconnect 1/17 5/1\nconnect 1/31 2/31\n' '' 'cp edit.xc'
 
 # Lines that are typed after the free lines get every error, with the right line numbers.
-reset
+reset_table
+rm typo
 cat > ed.sh <<'END'
 if [ ! -e typo ]; then
   touch typo
@@ -53,15 +44,16 @@ else
   has "$1" 9 'slot 5/25: no such timeslot'
 fi
 END
-check 1 '' errors 'sh ed.sh'
+check_with_cards 1 '' errors 'sh ed.sh'
 
 # Connections that aren't listed can stay or go, but can't have just one end changed.
-reset '1/16 9/1\n9/2 9/3\n'
+reset_table '1/16 9/1\n9/2 9/3\n'
 printf '09/1 1/16  # old card\n1/1 2/1  # bank\n1/2 2/2\n1/3 5/3\n' > edit.xc
-check 0 'disconnect 9/2 9/3\ndisconnect 1/3 2/3\nconnect 1/3 5/3\n' 'not listed' 'cp edit.xc'
-reset '1/16 9/1\n'
+check_with_cards 0 'disconnect 9/2 9/3\ndisconnect 1/3 2/3\nconnect 1/3 5/3\n' \
+  'not listed' 'cp edit.xc'
+reset_table '1/16 9/1\n'
 printf '1/1 2/1  # bank\n1/2 2/2\n1/3 2/3\n1/4 9/1\n' > edit.xc
-check 1 '' errors 'cp edit.xc'
+check_with_cards 1 '' errors 'cp edit.xc'
 
 # Cards share free lines, however many there are.
 printf '1/1 2/1\n1/2 2/3\n1/3 8/2\n1/4 5/1\n' > node.xc
@@ -78,13 +70,14 @@ cat > ed.sh <<'END'
 tail -n 6 "$1" | cmp -s - want.txt || exit 1
 echo '2/2 3/1' >> "$1"
 END
-check 0 'connect 2/2 3/1\n' '' 'sh ed.sh'
+check_with_cards 0 'connect 2/2 3/1\n' '' 'sh ed.sh'
 
 # Only the tool's text is left, and then a card is on two lines.
-reset
-check 1 '' canceled "sed -i.old '/^1/d'"
+reset_table
+printf '%b' "$e1_cards" > cards.txt
+check_with_cards 1 '' canceled "sed -i.old '/^1/d'"
 printf '1-2 1-31\n2,5 1-24\n' > cards.txt
-check 2 '' '^cards.txt:2:' true
+check_with_cards 2 '' '^cards.txt:2:' true
 
 # CARDS is read once, so it can be a pipe.
 { cat node.xc; echo '1/4 5/4'; } > edit.xc

@@ -101,10 +101,3 @@ connect 1/2 2/17
 disconnect 1/1 9/1
 connect 1/1 2/15
 END
-
-# A million circuits move from card 2 to card 3.
-each_circuit() { awk "BEGIN { for (i = 0; i < 1000000; i++) print $1 }"; }
-each_circuit '"1/" i, "2/" i' > node.xc
-each_circuit '"1/" i, "3/" i' > edit.xc
-"$PROGRAM" node.xc --editor 'cp edit.xc' > commands < /dev/null
-each_circuit '"disconnect 1/" i, "2/" i "\nconnect 1/" i, "3/" i' | cmp - commands

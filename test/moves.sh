@@ -89,6 +89,23 @@ disconnect 1/3 2/7
 connect 1/3 3/7
 END
 
+# A deletion, a chain, a ring and an addition all come in one edit.
+check '1/1 2/1\n1/2 2/2\n1/3 2/3\n1/4 2/4\n1/5 2/5\n1/6 2/6\n' \
+  '4/1 5/1\n1/4 2/5\n1/1 2/2\n1/2 2/3\n1/3 2/1\n1/5 2/6\n' <<'END'
+disconnect 1/6 2/6
+disconnect 1/5 2/5
+connect 1/5 2/6
+disconnect 1/4 2/4
+connect 1/4 2/5
+disconnect 1/1 2/1
+disconnect 1/3 2/3
+connect 1/3 2/1
+disconnect 1/2 2/2
+connect 1/2 2/3
+connect 1/1 2/2
+connect 4/1 5/1
+END
+
 # A draft's moves are in its order too, with a card list.
 printf '1/1 9/1\n1/2 9/2\n1/3 9/3\n' > node.xc
 printf '1/2 2/17\n1/3 9/3\n1/1 2/15\n' > edit.xc

@@ -6,7 +6,6 @@ must be proved
 import cli
 import exec
 import io
-import shlex
 import system
 import ./card_format { is_listed }
 import ./card_text
@@ -15,6 +14,7 @@ import ./commands
 import ./connections { Connection, Slot, Table, are_the_same }
 import ./editing
 import ./editor
+import ./failures { Failure, cannot_start, not_accepted, output_lost, unusable }
 import ./fingerprint { Fingerprint }
 import ./lines { byte_order_mark }
 import ./table_text
@@ -36,15 +36,6 @@ Options is cli.Cli {
   resume as "--resume DRAFT",
   editor as "--editor COMMAND"
 }
-
-table Exit     | code: u8 {
-  not_accepted | 1
-  cannot_start | 2
-  output_lost  | 3
-}
-
-// `drafts` are the files that hold the technician's edits, with the latest first.
-type Failure { exit: Exit, message: Text, drafts: List<Path> = [] }
 
 // All that's printed is the commands from the table in TABLE to the one that the editor last saved.
 claim before io.write_stdout(printed) {
@@ -140,18 +131,13 @@ claim before io.save_new(_, text) {
 
 claim never uses files except [files.read, io.save_new, editor.open, editor.save_temporary]
 
-fn unusable(error: io.Error) -> Failure {
-  Failure { exit: :cannot_start, message: error.unquoted() }
-}
-
 const nul_or_utf16_advice = "restore what's been zeroed, or convert it to UTF-8"
 
 // Reads TABLE or a draft.
 fn read_bytes(path: Path) -> List<u8> {
   text = io.read(path) catch e { fail unusable(e) }
   if lines.has_nul_or_is_utf16(text) {
-    message = "{path.display()} has a NUL or is in UTF-16, so {nul_or_utf16_advice}"
-    fail Failure { exit: :cannot_start, message }
+    fail cannot_start("{path.display()} has a NUL or is in UTF-16, so {nul_or_utf16_advice}")
   }
 
   text
@@ -173,8 +159,7 @@ fn describe_unicode_break(line_number: Int) -> Text {
 
 fn check_line_breaks(text: [u8], name: Str) {
   if lines.line_with_unicode_break(text) is some(line_number) {
-    message = "{name} has {describe_unicode_break(line_number)}, so change it to LF first"
-    fail Failure { exit: :cannot_start, message }
+    fail cannot_start("{name} has {describe_unicode_break(line_number)}, so change it to LF first")
   }
 }
 
@@ -182,8 +167,7 @@ fn check_line_breaks(text: [u8], name: Str) {
 fn read_draft(path: Path, origin: Fingerprint, table_name: Str) -> List<u8> {
   text = read_bytes(path)
   if is_blank(text) {
-    message = "{path.display()} is blank, so it has no edits to resume"
-    fail Failure { exit: :cannot_start, message }
+    fail cannot_start("{path.display()} is blank, so it has no edits to resume")
   }
 
   check_line_breaks(text, path.display())
@@ -192,43 +176,44 @@ fn read_draft(path: Path, origin: Fingerprint, table_name: Str) -> List<u8> {
       "either {table_name} has changed since {path.display()} was begun, and resuming would undo "
         + "that, or the draft's fingerprint has been altered. "
         + "To use the draft anyway, bring it up to date and delete its header"
-    fail Failure { exit: :cannot_start, message }
+    fail cannot_start(message)
   }
 
   text
+}
+
+// Lists a file's errors. `explain` gives each one's line number and words.
+fn has_errors<E>(name: Str, kind: Str, errors: [E], explain: fn(E) -> (Int, Text)) -> Failure {
+  var message = "{name} can't be {kind}, so correct that file first"
+  for error in errors {
+    (line_number, words) = explain(error)
+    message.add("\n{name}:{line_number}: {words}")
+  }
+
+  cannot_start(message)
 }
 
 // The technician can't mend this table in the editor, since the commands have to start from it.
 fn parse_current(text: Str, name: Str) -> Table {
   if is_blank(text) {
     advice = "If the node has no connections, say so in a comment, such as \"# no circuits\""
-    fail Failure { exit: :cannot_start, message: "{name} is blank. {advice}" }
+    fail cannot_start("{name} is blank. {advice}")
   }
 
   check_line_breaks(text, name)
   table_text.parse(text.trim_prefix(byte_order_mark)) catch rejected {
-    var message = "{name} can't be a node's current table, so correct that file first"
-    for error in rejected.errors {
-      message.add("\n{name}:{error.line_number}: {error.problem.message()}")
-    }
-
-    fail Failure { exit: :cannot_start, message }
+    kind = "a node's current table"
+    fail has_errors(name, kind, rejected.errors, e => (e.line_number, e.problem.message()))
   }
 }
 
 fn parse_cards(text: [u8], name: Str) -> CardList {
   list = card_text.parse(text) catch rejected {
-    var message = "{name} can't be a card list, so correct that file first"
-    for error in rejected.errors {
-      message.add("\n{name}:{error.line_number}: {error.problem.message()}")
-    }
-
-    fail Failure { exit: :cannot_start, message }
+    fail has_errors(name, "a card list", rejected.errors, e => (e.line_number, e.problem.message()))
   }
 
   if list.groups.is_empty() {
-    message = "{name}: it lists no card. Write a line such as \"1-2 1-15,17-31\""
-    fail Failure { exit: :cannot_start, message }
+    fail cannot_start("{name}: it lists no card. Write a line such as \"1-2 1-15,17-31\"")
   }
 
   list
@@ -252,11 +237,6 @@ fn read_inventory(cards_file: cli.File?, current: Table) -> Inventory? {
   file = try cards_file
   text = io.read(file.path()) catch e { fail unusable(e) }
   Inventory { cards: parse_cards(text, file.text()), connections: Set.of(current.connections) }
-}
-
-fn not_accepted(reason: Str, draft: Path? = none) -> Failure {
-  drafts: List<Path> = if draft is some(file) { [file] } else { [] }
-  Failure { exit: :not_accepted, message: "no commands: {reason}", drafts }
 }
 
 // Whether a file can only be read once. Standard input is known by its name, since TABLE may also
@@ -316,10 +296,8 @@ fn edit_table(edit sheet: Worksheet, origin: Fingerprint, command: editor.Comman
         "the editor saved the header of an old draft, and TABLE has changed since that was begun",
         draft,
       )
-      editor.Failure(:not_set) => Failure {
-        exit: :cannot_start,
-        message: "set VISUAL or EDITOR to your editor, as in EDITOR=vi",
-      }
+      editor.Failure(:not_set) =>
+        cannot_start("set VISUAL or EDITOR to your editor, as in EDITOR=vi")
       io.Error(reason) => not_accepted("the editor's file couldn't be used: {reason.unquoted()}")
     }
   }
@@ -339,15 +317,13 @@ fn report_unlisted(wanted: Table, list: CardList) {
 fn check_name_is_free(path: Path) {
   is_taken = io.exists(path) catch e { fail unusable(e) }
   if is_taken {
-    message = "{path.display()} already exists, and --save only writes a new file"
-    fail Failure { exit: :cannot_start, message }
+    fail cannot_start("{path.display()} already exists, and --save only writes a new file")
   }
 }
 
 fn save_table(path: Path, sheet: Worksheet) {
   io.save_new(path, sheet.typed) catch e {
-    message = "no commands: the new table couldn't be saved: {e.unquoted()}"
-    fail Failure { exit: :output_lost, message }
+    fail output_lost("no commands: the new table couldn't be saved: {e.unquoted()}")
   }
 }
 
@@ -355,7 +331,7 @@ fn print_commands(current: Table, wanted: Table) {
   planned = commands.plan(current, wanted)
   if planned.is_empty() { io.print_error("xconnect: no connections changed") }
   io.write_stdout(commands.script(planned)) catch e {
-    fail Failure { exit: :output_lost, message: "the commands are incomplete: {e.unquoted()}" }
+    fail output_lost("the commands are incomplete: {e.unquoted()}")
   }
 }
 
@@ -446,20 +422,7 @@ fn run(options: Options) {
 
 fn main() -> u8 {
   options = cli.read<Options>("xconnect") catch e { return cli.report(e) }
-  run(options) catch failure {
-    io.print_error("xconnect: {failure.message}")
-    for at, draft in failure.drafts {
-      purpose = if at == 0 {
-        "go on with your edits"
-      } else {
-        "go back to the table before that save"
-      }
-
-      io.print_error("xconnect: to {purpose}, add --resume {shlex.quote(draft.display())}")
-    }
-
-    return failure.exit.code
-  }
+  run(options) catch failure { return failure.report() }
 
   0
 }

@@ -460,6 +460,40 @@ test "a file is refused as NUL or UTF-16 just if it has a NUL or begins with UTF
   })
 }
 
+const foreign_header = "#>> Started from table odlameecjipmbmbejkplpemiwsyywuzyzyyv\n"
+
+test "a file with several faults is refused for the one that's checked first" with scenarios {
+  (text, source, words) = each(
+    (concat(["#>> ", [0xfc]]), Source.current, "UTF-8"),
+    (concat(["#>> ", [0xfc]]), Source.draft, "is blank"),
+    (concat(["oops\u{2028}"]), Source.current, "U+2028"),
+    (concat([foreign_header]), Source.draft, "is blank"),
+    (concat([foreign_header]), Source.save, "canceled"),
+    (concat([foreign_header, "# a\u{2028}"]), Source.draft, "U+2028"),
+    (concat([foreign_header, "# a\u{2028}"]), Source.save, "U+2028"),
+  )
+  with_saves([], () => {
+    outcome = run_with(text, source)
+    expect outcome.stdout == "" and outcome.stderr.contains(words)
+  })
+}
+
+test "a failed editor is reported before its save's line breaks or fingerprint" with scenarios {
+  saved = each("", foreign_header) + each("# a\n", "# a\u{2028}")
+  with_saves([saved], () => {
+    write_file("crash-1", "")
+    (result, draft) = run_leaving_draft("node.xc")
+    expect result.stderr == "xconnect: no commands: the editor exited with code 1\n"
+    expect read_file(draft) == saved
+  })
+}
+
+test "a fingerprint in TABLE isn't checked" with scenarios {
+  with_saves([], foreign_header + node, () => {
+    expect run_command("node.xc") == CommandResult { stderr: "xconnect: no connections changed\n" }
+  })
+}
+
 test "a current table may start with a byte-order mark, and has to be UTF-8" with scenarios {
   with_saves([], "\u{feff}1/1 2/1\r\n", () => {
     expect run_command("node.xc") == CommandResult { stderr: "xconnect: no connections changed\n" }

@@ -37,6 +37,15 @@ Options is cli.Cli {
   editor as "--editor COMMAND"
 }
 
+// The claims from here on are about a whole run, and Stet only takes those in main's own file.
+
+// The table that TABLE's text gives, if it has no errors.
+spec fn table_in(exported: Str) -> Table? {
+  if table_text.parse(exported.trim_prefix(byte_order_mark)) returns found { found } else { none }
+}
+
+spec fn is_blank_or_zeroed(text: [u8]) -> Bool { is_blank(text) or text.has(0) }
+
 // All that's printed is the commands from the table in TABLE to the one that the editor last saved.
 claim before io.write_stdout(printed) {
   not io.write_stdout called
@@ -44,7 +53,7 @@ claim before io.write_stdout(printed) {
     and last read_inventory returned inventory
     and Worksheet(saved, inventory).accepted is some(wanted)
     and any read_table(_) returned exported {
-      table_text.parse(exported.trim_prefix(byte_order_mark)) returns current
+      table_in(exported) is some(current)
         and printed == commands.script(commands.plan(current, wanted))
     }
 }
@@ -67,10 +76,9 @@ claim before io.save_new(_, _) { is_table_unchanged() }
 spec fn is_table_unchanged() -> Bool {
   (last is_stream returned true or after editor.open returned _ { read_table returned _ })
     and last read_table returned latest
-    and table_text.parse(latest.trim_prefix(byte_order_mark)) returns now
+    and table_in(latest) is some(now)
     and every read_table(_) returned exported {
-      table_text.parse(exported.trim_prefix(byte_order_mark)) returns earlier
-        and are_the_same(now, earlier)
+      table_in(exported) is some(earlier) and are_the_same(now, earlier)
     }
 }
 
@@ -89,7 +97,7 @@ claim before editor.open(shown, origin) {
 // no commands. `run` has the same claim for a draft.
 claim before editor.open(_, origin) {
   last read_table returned exported
-    and table_text.parse(exported.trim_prefix(byte_order_mark)) returns current
+    and table_in(exported) is some(current)
     and origin == Fingerprint(current)
 }
 
@@ -97,28 +105,15 @@ claim before io.write_stdout(_) {
   last editor.open(_, origin) returned saved and origin.agrees_with(saved)
 }
 
-// A blank file is never taken for a table, since that would disconnect everything, or take slots
-// that are in use. `run` has the same claim for a draft.
+// A file that's blank or has a NUL is never taken for a table. `run` claims the same of a draft.
 claim before editor.open(_) {
-  if last editor.open returned saved { not is_blank(saved) }
+  if last editor.open returned saved { not is_blank_or_zeroed(saved) }
 }
 
 claim before io.write_stdout(_) {
   last editor.open returned saved
-    and not is_blank(saved)
-    and every read_table(_) returned exported { not is_blank(exported) }
-}
-
-// Nor is a file that has a NUL, since a crash may have zeroed some of its connections. `run` has
-// the same claim for a draft.
-claim before editor.open(_) {
-  if last editor.open returned saved { not saved.has(0) }
-}
-
-claim before io.write_stdout(_) {
-  last editor.open returned saved
-    and not saved.has(0)
-    and every read_table(_) returned exported { not exported.bytes.has(0) }
+    and not is_blank_or_zeroed(saved)
+    and every read_table(_) returned exported { not is_blank_or_zeroed(exported) }
 }
 
 // --save writes what was typed, once it's accepted. Apart from that, only temporary files change.
@@ -363,8 +358,7 @@ fn run(options: Options) {
     not read_inventory called
       and file == options.cards
       and last read_table returned exported
-      and table_text.parse(exported.trim_prefix(byte_order_mark)) returns parsed
-      and connected == parsed
+      and table_in(exported) == connected
   }
 
   // With --resume it first shows the draft, which isn't blank or from another table, and has no
@@ -372,8 +366,7 @@ fn run(options: Options) {
   claim before editor.open(shown, origin) {
     if options.resume is some(draft) and not editor.open called {
       last io.read(path: draft.path()) returned text
-        and not is_blank(text)
-        and not text.has(0)
+        and not is_blank_or_zeroed(text)
         and origin.matches_draft(text)
         and last read_inventory returned inventory
         and shown == Worksheet(text, inventory).marked_text(origin)
@@ -392,8 +385,7 @@ fn run(options: Options) {
 
   inventory = read_inventory(options.cards, current)
   origin = Fingerprint(current)
-  prove table_text.parse(exported.trim_prefix(byte_order_mark)) returns parsed
-    and origin == Fingerprint(parsed)
+  prove table_in(exported) is some(parsed) and origin == Fingerprint(parsed)
   opened = if options.resume is some(draft) {
     Worksheet(read_draft(draft.path(), origin, options.current.text()), inventory)
   } else {

@@ -1,13 +1,14 @@
 // Keeps a worksheet open in the technician's editor until its table is consistent.
+import io
+import ./cards { is_ruled_out }
 import ./connections { Table }
 import ./editor
+import ./failures { cannot_start, not_accepted }
 import ./fingerprint { Fingerprint }
-import ./worksheet { Worksheet, is_blank }
+import ./refusals { Save, Source, is_blank_or_zeroed }
+import ./worksheet { Worksheet }
 
-// Why the editing ended without a table.
-pub type Stopped = canceled | gave_up
-
-// However this ends, `sheet` is left with the last text that the editor returned and wasn't blank.
+// However this ends, `sheet` is left with the last save that wasn't refused.
 pub fn edit_until_consistent(
   edit sheet: Worksheet,
   origin: Fingerprint,
@@ -16,34 +17,50 @@ pub fn edit_until_consistent(
   claim if succeeds { sheet.accepted == result }
   claim identical(sheet.inventory, (old sheet).inventory)
   claim if succeeds {
-    last editor.open returned saved
-      and not is_blank(saved)
-      and not saved.has(0)
-      and identical(sheet, Worksheet(saved, (old sheet).inventory))
+    every connection in result.connections { not is_ruled_out(connection, (old sheet).inventory) }
   }
 
   claim if succeeds {
-    last editor.open(_, recorded) returned saved and recorded.agrees_with(saved)
+    last editor.open returned closed
+      and closed.status == :exited(0)
+      and not is_blank_or_zeroed(closed.saved)
+      and origin.agrees_with(closed.saved)
+      and identical(sheet, Worksheet(closed.saved, (old sheet).inventory))
   }
 
   loop {
     invariant identical(sheet.inventory, (old sheet).inventory)
-    invariant if last editor.open returned saved {
-      not is_blank(saved)
-        and not saved.has(0)
-        and identical(sheet, Worksheet(saved, sheet.inventory))
+    invariant if last editor.open returned closed {
+      not is_blank_or_zeroed(closed.saved)
+        and identical(sheet, Worksheet(closed.saved, sheet.inventory))
         and sheet.accepted is none
     }
 
-    edited = editor.open(sheet.marked_text(origin), origin, command)
-    if is_blank(edited) { fail Stopped.canceled }
-
-    revised = Worksheet(edited, sheet.inventory)
+    revised = Worksheet(edit_once(sheet.marked_text(origin), origin, command), sheet.inventory)
     is_unchanged = revised.typed == sheet.typed
     sheet = revised
     if sheet.accepted is some(accepted) { return accepted }
 
     // Without this, an editor that returns at once would be reopened forever.
-    if is_unchanged { fail Stopped.gave_up }
+    if is_unchanged {
+      fail not_accepted("the table was closed with its errors unchanged")
+    }
   }
+}
+
+// Returns what the editor saved, unless that's refused.
+fn edit_once(shown: [u8], origin: Fingerprint, command: editor.Command?) -> List<u8> {
+  closed = editor.open(shown, command) catch e {
+    fail match e {
+      editor.NotSet(_) => cannot_start("set VISUAL or EDITOR to your editor, as in EDITOR=vi")
+      io.Error(reason) => not_accepted("the editor's file couldn't be used: {reason.unquoted()}")
+    }
+  }
+
+  source = Source.save(Save { origin, status: closed.status, is_edited: closed.saved != shown })
+  refusal = refusals.find(closed.saved, source)
+  draft = if refusal is some(found) and found.leaves_a_draft() { some(closed.file) } else { none }
+  if draft is none { closed.remove_file() }
+  if refusal is some(found) { fail not_accepted(found.message(source), draft) }
+  closed.saved
 }

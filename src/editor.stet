@@ -7,19 +7,18 @@ import exec
 import io
 import sockets
 import terminal
-import ./fingerprint { Fingerprint }
-import ./lines
-import ./worksheet { is_blank }
 
 // A line for the shell, which is given the file's name after it.
 pub type Command = Text where not it.is_blank(), "can't be blank"
 
-pub type Failure =
-  | not_set
-  | failed(exec.ExitStatus, draft: Path?)  // `draft` has what it saved before it failed.
-  | saved_nul_or_utf16(exec.ExitStatus, draft: Path)
-  | saved_unicode_break(line_number: Int, draft: Path)
-  | saved_old_draft(draft: Path)  // Its header records another table than `origin`.
+pub data NotSet {}
+
+// What the editor left. `saved` is exactly the bytes in `file`, which stays until it's removed.
+pub type Closed {
+  pub readonly status: exec.ExitStatus,
+  pub readonly file: Path,
+  pub readonly saved: List<u8>,
+}
 
 // Others may share the folder, so the file is private and its name can't be guessed. It ends in
 // .txt, or vim would take it for a config file, and begin a new line next to the tool's with `#`.
@@ -31,9 +30,9 @@ pub fn save_temporary(text: [u8]) -> Path {
   file
 }
 
-// Returns exactly the bytes that the editor saved. With no `chosen` command, VISUAL or EDITOR names
+// Shows `text` in the editor until that closes. With no `chosen` command, VISUAL or EDITOR names
 // it.
-pub fn open(text: [u8], origin: Fingerprint, chosen: Command?) -> List<u8> {
+pub fn open(text: [u8], chosen: Command?) -> Closed {
   // The editor is given a file that holds `text`, and that file is read once the editor has ended.
   claim before run_on_terminal(_, edited) {
     last save_temporary(text: text) returned path and path == edited
@@ -41,30 +40,22 @@ pub fn open(text: [u8], origin: Fingerprint, chosen: Command?) -> List<u8> {
 
   claim before io.read(path, _) { last run_on_terminal(file: path) returned _ }
 
-  claim if succeeds { last run_on_terminal returned :exited(0) }
-  claim if succeeds { last io.read returned contents and result == contents }
-  claim if succeeds { not result.has(0) }
-  claim if succeeds { is_blank(result) or origin.agrees_with(result) }
+  claim if succeeds {
+    last run_on_terminal returned status and result.status == status
+  }
 
-  command = chosen else chosen_in("VISUAL") else chosen_in("EDITOR") else fail Failure.not_set
+  claim if succeeds { last io.read returned contents and result.saved == contents }
+
+  command = chosen else chosen_in("VISUAL") else chosen_in("EDITOR") else fail NotSet {}
   file = save_temporary(text)
   status = run_on_terminal(command, file)
   saved = io.read(file)
+  Closed { status, file, saved }
+}
 
-  if lines.has_nul_or_is_utf16(saved) { fail Failure.saved_nul_or_utf16(status, file) }
-
-  has_edits = saved != text and not is_blank(saved)
-  if status != :exited(0) and has_edits { fail Failure.failed(status, file) }
-  if has_edits and lines.line_with_unicode_break(saved) is some(line_number) {
-    fail Failure.saved_unicode_break(line_number, file)
-  }
-
-  if not is_blank(saved) and not origin.agrees_with(saved) { fail Failure.saved_old_draft(file) }
-
-  // A file that's left behind isn't worth losing the edits for.
-  io.remove(file) catch _ {}
-  if status != :exited(0) { fail Failure.failed(status, none) }
-  saved
+// A file that's left behind isn't worth losing the edits for, so this can't fail.
+pub fn Closed.remove_file(self) {
+  io.remove(@file) catch _ {}
 }
 
 fn chosen_in(variable: Literal) -> Command? {

@@ -4,7 +4,6 @@
 must be proved
 
 import cli
-import exec
 import io
 import system
 import ./card_format { is_listed }
@@ -17,8 +16,9 @@ import ./editor
 import ./failures { Failure, cannot_start, not_accepted, output_lost, unusable }
 import ./fingerprint { Fingerprint }
 import ./lines { byte_order_mark }
+import ./refusals { is_blank_or_zeroed }
 import ./table_text
-import ./worksheet { Worksheet, is_blank }
+import ./worksheet { Worksheet }
 
 // Opens a node's cross-connect table in your editor, and prints the commands for your changes.
 data Options {
@@ -40,20 +40,31 @@ Options is cli.Cli {
 // The claims from here on are about a whole run, and Stet only takes those in main's own file.
 
 // The table that TABLE's text gives, if it has no errors.
-spec fn table_in(exported: Str) -> Table? {
-  if table_text.parse(exported.trim_prefix(byte_order_mark)) returns found { found } else { none }
+spec fn table_in(exported: [u8]) -> Table? {
+  unmarked = exported.strip_prefix(byte_order_mark) else exported
+  if table_text.parse(unmarked) returns found { found } else { none }
 }
 
-spec fn is_blank_or_zeroed(text: [u8]) -> Bool { is_blank(text) or text.has(0) }
+// Whether `shown` is the editor's file for `text`: checked against the card list, if any, and with
+// the fingerprint of TABLE as it was at the start.
+spec fn is_worksheet_of(shown: [u8], text: [u8]) -> Bool {
+  last read_table returned exported
+    and table_in(exported) is some(current)
+    and last read_inventory returned inventory
+    and shown == Worksheet(text, inventory).marked_text(Fingerprint(current))
+}
 
 // All that's printed is the commands from the table in TABLE to the one that the editor last saved.
+// That save has no other table's fingerprint, and the editor didn't fail.
 claim before io.write_stdout(printed) {
   not io.write_stdout called
-    and last editor.open returned saved
+    and last editor.open returned closed
+    and closed.status == :exited(0)
     and last read_inventory returned inventory
-    and Worksheet(saved, inventory).accepted is some(wanted)
+    and Worksheet(closed.saved, inventory).accepted is some(wanted)
     and any read_table(_) returned exported {
       table_in(exported) is some(current)
+        and Fingerprint(current).agrees_with(closed.saved)
         and printed == commands.script(commands.plan(current, wanted))
     }
 }
@@ -85,95 +96,61 @@ spec fn is_table_unchanged() -> Bool {
 claim never uses Stdout except [io.write_stdout, cli.read, cli.report]  // These two are for --help.
 
 // The editor is reopened with what it last saved, and only if that has errors.
-claim before editor.open(shown, origin) {
-  if last editor.open returned saved {
+claim before editor.open(shown) {
+  if last editor.open returned closed {
     last read_inventory returned inventory
-      and Worksheet(saved, inventory).accepted is none
-      and shown == Worksheet(saved, inventory).marked_text(origin)
+      and Worksheet(closed.saved, inventory).accepted is none
+      and is_worksheet_of(shown, closed.saved)
   }
-}
-
-// The header has the fingerprint of TABLE as it was at the start, and a save that has another gets
-// no commands. `run` has the same claim for a draft.
-claim before editor.open(_, origin) {
-  last read_table returned exported
-    and table_in(exported) is some(current)
-    and origin == Fingerprint(current)
-}
-
-claim before io.write_stdout(_) {
-  last editor.open(_, origin) returned saved and origin.agrees_with(saved)
 }
 
 // A file that's blank or has a NUL is never taken for a table. `run` claims the same of a draft.
 claim before editor.open(_) {
-  if last editor.open returned saved { not is_blank_or_zeroed(saved) }
+  if last editor.open returned closed { not is_blank_or_zeroed(closed.saved) }
 }
 
 claim before io.write_stdout(_) {
-  last editor.open returned saved
-    and not is_blank_or_zeroed(saved)
+  last editor.open returned closed
+    and not is_blank_or_zeroed(closed.saved)
     and every read_table(_) returned exported { not is_blank_or_zeroed(exported) }
 }
 
 // --save writes what was typed, once it's accepted. Apart from that, only temporary files change.
 claim before io.save_new(_, text) {
-  last editor.open returned saved
+  last editor.open returned closed
     and last read_inventory returned inventory
-    and Worksheet(saved, inventory).accepted is not none
-    and text == Worksheet(saved, inventory).typed
+    and Worksheet(closed.saved, inventory).accepted is not none
+    and text == Worksheet(closed.saved, inventory).typed
 }
 
-claim never uses files except [files.read, io.save_new, editor.open, editor.save_temporary]
+claim never uses files except [
+  files.read,
+  io.save_new,
+  editor.open,
+  editor.Closed.remove_file,
+  editor.save_temporary,
+]
 
-const nul_or_utf16_advice = "restore what's been zeroed, or convert it to UTF-8"
-
-// Reads TABLE or a draft.
-fn read_bytes(path: Path) -> List<u8> {
-  text = io.read(path) catch e { fail unusable(e) }
-  if lines.has_nul_or_is_utf16(text) {
-    fail cannot_start("{path.display()} has a NUL or is in UTF-16, so {nul_or_utf16_advice}")
-  }
-
-  text
+fn read(path: Path) -> List<u8> {
+  io.read(path) catch e { fail unusable(e) }
 }
 
-fn read_table(path: Path) -> Text {
+fn check(text: [u8], source: refusals.Source) {
+  if refusals.find(text, source) is some(refusal) { fail cannot_start(refusal.message(source)) }
+}
+
+// This is a function of its own so that claims can tell the readings of TABLE from the others.
+fn read_table(path: Path) -> List<u8> {
   claim if succeeds {
-    last io.read(path: path) returned contents and result.bytes == contents
+    last io.read(path: path) returned contents and result == contents
   }
 
-  claim if succeeds { not result.bytes.has(0) }
-
-  read_bytes(path).into_text() else fail unusable(io.error(path, :not_utf8))
+  read(path)
 }
 
-fn describe_unicode_break(line_number: Int) -> Text {
-  "a Unicode line break, such as U+2028, on line {line_number}"
-}
-
-fn check_line_breaks(text: [u8], name: Str) {
-  if lines.line_with_unicode_break(text) is some(line_number) {
-    fail cannot_start("{name} has {describe_unicode_break(line_number)}, so change it to LF first")
-  }
-}
-
-// A draft has whatever the editor saved, so it may not be UTF-8.
 fn read_draft(path: Path, origin: Fingerprint, table_name: Str) -> List<u8> {
-  text = read_bytes(path)
-  if is_blank(text) {
-    fail cannot_start("{path.display()} is blank, so it has no edits to resume")
-  }
-
-  check_line_breaks(text, path.display())
-  if not origin.matches_draft(text) {
-    message =
-      "either {table_name} has changed since {path.display()} was begun, and resuming would undo "
-        + "that, or the draft's fingerprint has been altered. "
-        + "To use the draft anyway, bring it up to date and delete its header"
-    fail cannot_start(message)
-  }
-
+  text = read(path)
+  check(text, :draft(path, table_name, origin))
   text
 }
 
@@ -189,14 +166,9 @@ fn has_errors<E>(name: Str, kind: Str, errors: [E], explain: fn(E) -> (Int, Text
 }
 
 // The technician can't mend this table in the editor, since the commands have to start from it.
-fn parse_current(text: Str, name: Str) -> Table {
-  if is_blank(text) {
-    advice = "If the node has no connections, say so in a comment, such as \"# no circuits\""
-    fail cannot_start("{name} is blank. {advice}")
-  }
-
-  check_line_breaks(text, name)
-  table_text.parse(text.trim_prefix(byte_order_mark)) catch rejected {
+fn parse_current(text: [u8], path: Path, name: Str) -> Table {
+  check(text, :current(path, name))
+  table_text.parse(text.strip_prefix(byte_order_mark) else text) catch rejected {
     kind = "a node's current table"
     fail has_errors(name, kind, rejected.errors, e => (e.line_number, e.problem.message()))
   }
@@ -230,7 +202,7 @@ fn read_inventory(cards_file: cli.File?, current: Table) -> Inventory? {
   }
 
   file = try cards_file
-  text = io.read(file.path()) catch e { fail unusable(e) }
+  text = read(file.path())
   Inventory { cards: parse_cards(text, file.text()), connections: Set.of(current.connections) }
 }
 
@@ -243,7 +215,7 @@ fn is_stream(path: Path) -> Bool {
 }
 
 // The commands are only safe for `current`, which was read from `exported`.
-fn check_unchanged(file: cli.File, exported: Str, current: Table) {
+fn check_unchanged(file: cli.File, exported: [u8], current: Table) {
   reason = "{file.text()} has changed since the editing began"
   is_same = {
     // If a pipe has taken the file's place, reading it could wait forever with the edits unsaved.
@@ -251,51 +223,14 @@ fn check_unchanged(file: cli.File, exported: Str, current: Table) {
       false
     } else {
       text = read_table(file.path())
-      text == exported or parse_current(text, file.text()).has_same_connections(current)
+      text == exported
+        or parse_current(text, file.path(), file.text()).has_same_connections(current)
     }
   } catch refusal {
     fail not_accepted("{reason}\nxconnect: {refusal.message}")
   }
 
   if not is_same { fail not_accepted(reason) }
-}
-
-fn describe(status: exec.ExitStatus) -> Text {
-  match status {
-    :exited(code) => "exited with code {code}"
-    :killed(signal) => "was killed by signal {signal}"
-    else => "couldn't be run ({status})"
-  }
-}
-
-fn edit_table(edit sheet: Worksheet, origin: Fingerprint, command: editor.Command?) -> Table {
-  claim if succeeds {
-    every connection in result.connections { not is_ruled_out(connection, (old sheet).inventory) }
-  }
-
-  editing.edit_until_consistent(edit sheet, origin, command) catch e {
-    fail match e {
-      editing.Stopped(:canceled) => not_accepted("the edit was canceled")
-      editing.Stopped(:gave_up) => not_accepted("the table was closed with its errors unchanged")
-      editor.Failure(:failed(status, draft)) => not_accepted("the editor {describe(status)}", draft)
-      editor.Failure(:saved_nul_or_utf16(status, draft)) => {
-        failed = if status == :exited(0) { "" } else { "{describe(status)}, and " }
-        advice = "so open the draft and {nul_or_utf16_advice}"
-        not_accepted("the editor {failed}saved a NUL or UTF-16, {advice}", draft)
-      }
-      editor.Failure(:saved_unicode_break(line_number, draft)) => not_accepted(
-        "the editor saved {describe_unicode_break(line_number)}, so change it to LF in the draft",
-        draft,
-      )
-      editor.Failure(:saved_old_draft(draft)) => not_accepted(
-        "the editor saved the header of an old draft, and TABLE has changed since that was begun",
-        draft,
-      )
-      editor.Failure(:not_set) =>
-        cannot_start("set VISUAL or EDITOR to your editor, as in EDITOR=vi")
-      io.Error(reason) => not_accepted("the editor's file couldn't be used: {reason.unquoted()}")
-    }
-  }
 }
 
 // These were in TABLE, so they may stay, but they show that the card list is out of date.
@@ -345,11 +280,9 @@ fn run(options: Options) {
   // The claims above mean TABLE by these calls. Without --resume it's what the editor first shows.
   claim before read_table(path) { path == options.current.path() }
   claim before is_stream(path) { path == options.current.path() }
-  claim before editor.open(shown, origin) {
+  claim before editor.open(shown) {
     if options.resume is none and not editor.open called {
-      last read_table returned exported
-        and last read_inventory returned inventory
-        and shown == Worksheet(exported, inventory).marked_text(origin)
+      last read_table returned exported and is_worksheet_of(shown, exported)
     }
   }
 
@@ -363,13 +296,14 @@ fn run(options: Options) {
 
   // With --resume it first shows the draft, which isn't blank or from another table, and has no
   // NUL.
-  claim before editor.open(shown, origin) {
+  claim before editor.open(shown) {
     if options.resume is some(draft) and not editor.open called {
       last io.read(path: draft.path()) returned text
+        and is_worksheet_of(shown, text)
         and not is_blank_or_zeroed(text)
-        and origin.matches_draft(text)
-        and last read_inventory returned inventory
-        and shown == Worksheet(text, inventory).marked_text(origin)
+        and last read_table returned exported
+        and table_in(exported) is some(current)
+        and Fingerprint(current).matches_draft(text)
     }
   }
 
@@ -380,7 +314,7 @@ fn run(options: Options) {
 
   can_reread = not is_stream(options.current.path())
   exported = read_table(options.current.path())
-  current = parse_current(exported, options.current.text())
+  current = parse_current(exported, options.current.path(), options.current.text())
   if options.save is some(file) { check_name_is_free(file.path()) }
 
   inventory = read_inventory(options.cards, current)
@@ -395,7 +329,7 @@ fn run(options: Options) {
   prove identical(opened.inventory, inventory)
   var sheet = copy opened
   {
-    wanted = edit_table(edit sheet, origin, options.editor)
+    wanted = editing.edit_until_consistent(edit sheet, origin, options.editor)
     if inventory is some(node) { report_unlisted(wanted, node.cards) }
     if can_reread { check_unchanged(options.current, exported, current) }
     if options.save is some(file) { save_table(file.path(), sheet) }

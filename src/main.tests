@@ -878,7 +878,7 @@ test "a table that's closed with no change gets no commands, however it's writte
   for timeslot, (before, after) in lines {
     text.add(before.map(part => part.text).join(""))
     text.add("1/{timeslot} 2/{timeslot}{after.map(part => part.text).join("")}\n")
-    current = parse_current(text, "node.xc") catch _ { return }
+    current = parse_current(text, "node.xc", "node.xc") catch _ { return }
     wanted = Worksheet(as_shown(text)).accepted
     expect wanted?.connections == current.connections
   }

@@ -1,9 +1,11 @@
-// Keeps a worksheet open in the technician's editor until its table is consistent.
+// Keeps a worksheet open in the technician's editor until its table is consistent, and keeps the
+// edits in a draft if they get no commands.
 import io
+import system
 import ./cards { is_ruled_out }
 import ./connections { Table }
 import ./editor
-import ./failures { cannot_start, not_accepted }
+import ./failures { Failure, cannot_start, not_accepted }
 import ./fingerprint { Fingerprint }
 import ./refusals { Save, Source, is_blank_or_zeroed }
 import ./worksheet { Worksheet }
@@ -63,4 +65,16 @@ fn edit_once(shown: [u8], origin: Fingerprint, command: editor.Command?) -> List
   if draft is none { closed.remove_file() }
   if refusal is some(found) { fail not_accepted(found.message(source), draft) }
   closed.saved
+}
+
+// Adds a draft of `sheet` to the failure. If there's nowhere to save the edits, the screen is the
+// last place that they can be copied from.
+pub fn keep_edits(sheet: Worksheet, origin: Fingerprint, failure: Failure) -> Failure {
+  draft = editor.save_temporary(sheet.marked_text(origin)) catch e {
+    edits = system.decode_file_name(sheet.typed)  // Bytes that aren't UTF-8 are shown as escapes.
+    lost = "your edits couldn't be saved ({e.unquoted()}), so here they are:\n{edits}"
+    return Failure { ..failure, message: "{failure.message}\nxconnect: {lost.trim_end()}" }
+  }
+
+  Failure { ..failure, drafts: failure.drafts + [draft] }
 }

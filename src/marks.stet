@@ -4,6 +4,9 @@ part proofs/marks
 // Begins all that the tool writes. It's a comment, so a worksheet can be read as a table.
 pub const marker = "#>>"
 
+// Goes between a line and its mark, and is dropped with the mark.
+pub const gap = "  "
+
 // The only text of the tool's that has two slots side by side.
 pub const expected_two_slots = "expected two slots, as in 1/3 2/7"
 const first_example_slash = expected_two_slots.size - "/3 2/7".size

@@ -3,7 +3,7 @@ import exec
 import io
 import ./fingerprint { Fingerprint }
 import ./lines
-import ./worksheet { is_blank }
+import ./typed_text { is_blank }
 
 // Where a text comes from. `origin` is TABLE's fingerprint, and `table_name` is as it was typed.
 pub type Source =

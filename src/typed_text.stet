@@ -11,6 +11,9 @@ import ./marks {
 
 // Whether only white space is left without the tool's text. Such a file isn't a table, since one
 // with no connections has a comment. What follows a Unicode line break isn't part of a mark.
+//
+// It goes line by line so that it stops at the first one that's typed, and a large table isn't
+// copied just to find that it isn't blank.
 pub fn is_blank(text: [u8]) -> Bool {
   text.split('\n').all(line => {
     typed = without_marks(unicode_breaks_to_lf(line))
@@ -20,8 +23,10 @@ pub fn is_blank(text: [u8]) -> Bool {
 
 // The technician's lines, each ended by LF.
 pub fn without_marks(text: [u8]) -> List<u8> {
-  claim is_whole(result), every line in result.line_list() { is_plain(line) }
-  claim if is_ordinary(text.line_list()) { result.line_list() == typed_lines(text.line_list()) }
+  claim is_whole(result), every line in result.line_list() { has_nothing_to_drop(line) }
+  claim if every line in text.line_list() { loses_only_tail_and_order_marks(line) } {
+    result.line_list() == typed_lines(text.line_list())
+  }
 
   claim if any line in text.line_list() { has_digit_after_return(line) } {
     any line in result.line_list() { has_digit_after_return(line) }
@@ -45,10 +50,10 @@ pub fn without_marks(text: [u8]) -> List<u8> {
 fn typed_on(line: [u8]) -> List<u8>? {
   proved require not line.has('\n')
   claim terminates
-  claim if result is some(typed) { is_plain(typed) }
+  claim if result is some(typed) { has_nothing_to_drop(typed) }
   claim if has_digit_after_return(line) { result is some(typed) and has_digit_after_return(typed) }
   claim if is_joined(line) { result is some(typed) and is_joined(typed) }
-  claim if is_ordinary_line(line) {
+  claim if loses_only_tail_and_order_marks(line) {
     if is_all_mark(line) { result is none } else { result == typed_part(line) }
   }
 
@@ -59,7 +64,7 @@ fn typed_on(line: [u8]) -> List<u8>? {
     invariant not kept.has('\n')
     invariant if has_digit_after_return(line) { has_digit_after_return(kept) }
     invariant if is_joined(line) { is_joined(kept) }
-    invariant if is_ordinary_line(line) {
+    invariant if loses_only_tail_and_order_marks(line) {
       without_order_marks(kept) == without_order_marks(line) or kept == typed_part(line)
     }
 
@@ -81,7 +86,7 @@ fn typed_on(line: [u8]) -> List<u8>? {
 // in `on line 51/3 2/3`. Its line is then an error.
 fn cut_marks(line: [u8]) -> List<u8> {
   claim if not line.has('\n') { not result.has('\n') }
-  claim if needs_one_cut(line) { result == before_mark(line) }
+  claim if loses_only_its_tail(line) { result == before_mark(line) }
   claim if has_digit_after_return(line) { has_digit_after_return(result) }
   claim if is_joined(line) { is_joined(result) }
   claim if first_mark(line, 0) is not none { result.size < line.size } else { result == line }
@@ -90,10 +95,10 @@ fn cut_marks(line: [u8]) -> List<u8> {
   while find_mark(rest) is some(start) {
     invariant (kept.is_empty() and rest == line)
       or (first_mark(line, 0) is not none and kept.size + rest.size < line.size)
-    invariant if needs_one_cut(line) {
+    invariant if loses_only_its_tail(line) {
       (kept.is_empty() and rest == line)
         or (kept == before_mark(line)
-          and is_harmless(rest)
+          and fits_in_a_mark(rest)
           and (rest.is_empty() or rest.starts_with(marker)))
     }
 
@@ -101,7 +106,7 @@ fn cut_marks(line: [u8]) -> List<u8> {
 
     (before, mark) = (rest[..start], rest[start..])
     proof marks.slots_are_on_one_side(mark, mark_size(mark))
-    proof marks.harmless_mark_is_found(rest)
+    proof marks.mark_without_slots_is_found(rest)
     proof lines.order_mark_is_on_one_side(mark[..mark_size(mark)], mark[mark_size(mark)..])
     typed = before.strip_suffix(gap) else before.strip_suffix("\r") else before
     proof if is_joined(line) { connection_outlasts_cut(kept, rest, start, typed) }
@@ -109,21 +114,27 @@ fn cut_marks(line: [u8]) -> List<u8> {
     rest = mark[mark_size(mark)..]
   }
 
-  proof marks.harmless_mark_is_found(rest)
+  proof marks.mark_without_slots_is_found(rest)
   kept.extend(rest)
-
-  // The header leaves one CR behind, so that the line is an error, but doesn't add one each round.
-  if line.starts_with(marker) and kept.starts_with("\r\r") { _ = kept.remove(0) }
+  if line.starts_with(marker) { drop_repeated_return(edit kept) }
   kept
 }
 
-// Whether all of the text is dropped if it begins with a marker.
-pub spec fn is_harmless(text: [u8]) -> Bool {
+// If an editor ends lines with CR alone, its whole file is one line that starts with the header.
+// The header's last CR is kept, which makes that line an error. If it's saved that way again, the
+// new header's CR lands in front of the old one's. Keeping both would change the text in every
+// round, so the tool would never see it as unchanged, and would reopen it forever.
+fn drop_repeated_return(edit kept: List<u8>) {
+  if kept.starts_with("\r\r") { _ = kept.remove(0) }
+}
+
+// Whether the text can be written as a mark, so that all of it is dropped when it's read back.
+pub spec fn fits_in_a_mark(text: [u8]) -> Bool {
   has_no_break(text) and not has_two_slots(text) and not text.contains(byte_order_mark)
 }
 
-// Whether a line has nothing that the tool would drop.
-pub spec fn is_plain(line: [u8]) -> Bool {
+// Whether a line is read back just as it is.
+pub spec fn has_nothing_to_drop(line: [u8]) -> Bool {
   is_one_line(line) and first_mark(line, 0) is none and not line.contains(byte_order_mark)
 }
 
@@ -153,17 +164,16 @@ pub spec fn typed_lines(lines: [List<u8>]) -> [List<u8>] {
   if is_all_mark(last) { earlier } else { earlier + [typed_part(last)] }
 }
 
-// Whether all that the tool would drop is from the line's first mark to its end.
-pub spec fn needs_one_cut(line: [u8]) -> Bool {
+// Whether all that's dropped from a line is its tail, which runs from its first mark to its end.
+pub spec fn loses_only_its_tail(line: [u8]) -> Bool {
   not line.contains(byte_order_mark)
-    and is_plain(before_mark(line))
-    and if first_mark(line, 0) is some(start) { is_harmless(line[start..]) }
+    and has_nothing_to_drop(before_mark(line))
+    and if first_mark(line, 0) is some(start) { fits_in_a_mark(line[start..]) }
 }
 
-pub spec fn is_ordinary_line(line: [u8]) -> Bool { needs_one_cut(without_order_marks(line)) }
-
-pub spec fn is_ordinary(lines: [List<u8>]) -> Bool {
-  every line in lines { is_ordinary_line(line) }
+// The same, for a line that may have byte-order marks to drop as well.
+pub spec fn loses_only_tail_and_order_marks(line: [u8]) -> Bool {
+  loses_only_its_tail(without_order_marks(line))
 }
 
 pub spec fn has_digit_after_return(line: [u8]) -> Bool {
@@ -177,10 +187,10 @@ pub spec fn is_joined(line: [u8]) -> Bool {
 
 // Byte-order marks behind a marker cost nothing that was typed, if the mark hides no connection.
 pub proof fn order_marks_go_with_their_mark(typed: [u8], behind: [u8]) {
-  require is_plain(typed), is_harmless(marker + without_order_marks(behind))
+  require has_nothing_to_drop(typed), fits_in_a_mark(marker + without_order_marks(behind))
 
   spec line = typed + gap + marker + behind
-  claim is_ordinary_line(line), typed_part(line) == typed
+  claim loses_only_tail_and_order_marks(line), typed_part(line) == typed
 
   front_keeps_its_bytes(typed + gap + marker, behind)
   marked_line_reads_back(typed, without_order_marks(line))

@@ -16,8 +16,8 @@ import ./numbers { covers, is_in }
 import ./table_format { connection_on, connections_on, has_no_fault, is_at_fault, is_free }
 import ./table_text { LineError, are_errors_of, has_error, quotes_order_mark }
 import ./typed_text {
-  has_digit_after_return, is_all_mark, is_harmless, is_joined, is_ordinary, is_ordinary_line,
-  is_plain, typed_lines, without_marks,
+  fits_in_a_mark, has_digit_after_return, has_nothing_to_drop, is_all_mark, is_joined,
+  loses_only_tail_and_order_marks, typed_lines, without_marks,
 }
 
 const error_mark = "{gap}{marker} ERROR: "
@@ -54,7 +54,7 @@ pub type Worksheet {
   claim every slot: Slot {
     is_in_groups(@free, slot) == is_free(@typed.line_list(), slot, @inventory)
   }
-  claim is_whole(@typed), every line in @typed.line_list() { is_plain(line) }
+  claim is_whole(@typed), every line in @typed.line_list() { has_nothing_to_drop(line) }
 
 // Checks a table's text, or a worksheet that has come back from the editor.
 pub fn Worksheet.new(text: [u8], inventory: Inventory? = none) -> Worksheet {
@@ -63,7 +63,7 @@ pub fn Worksheet.new(text: [u8], inventory: Inventory? = none) -> Worksheet {
   // The tool's text and byte-order marks are dropped, and nothing else is. This leaves out a text
   // with a connection behind the first mark that's dropped, or a CR that's behind that mark or ends
   // what was typed, unless it's in a CR LF. Those are tested.
-  claim if is_ordinary(text.line_list()) {
+  claim if every line in text.line_list() { loses_only_tail_and_order_marks(line) } {
     result.typed.line_list() == typed_lines(text.line_list())
   }
 
@@ -166,7 +166,7 @@ fn free_line(group: Group) -> Text {
   noun = if group.cards.first == group.cards.last { "card" } else { "cards" }
   timeslots = if group.timeslots.ranges.is_empty() { "none" } else { group.timeslots.text() }
   line = "{marker} free on {noun} {group.cards}: {timeslots}"
-  proof plain_words_are_harmless(line)
+  proof plain_words_fit_in_a_mark(line)
   proof free_line_reads_back(line, noun, group.cards.text(), timeslots)
   line
 }
@@ -189,13 +189,13 @@ spec fn shows_group(line: [u8], group: Group) -> Bool {
 
 pub spec fn is_shown_as(typed: [u8], is_marked: Bool, shown: [u8]) -> Bool {
   if is_marked {
-    shown.starts_with(typed + error_mark) and is_harmless(shown[typed.size + gap.size..])
+    shown.starts_with(typed + error_mark) and fits_in_a_mark(shown[typed.size + gap.size..])
   } else {
     shown == typed
   }
 }
 
-pub spec fn is_tool_line(line: [u8]) -> Bool { line.starts_with(marker) and is_harmless(line) }
+pub spec fn is_tool_line(line: [u8]) -> Bool { line.starts_with(marker) and fits_in_a_mark(line) }
 
 fn with_mark(line: [u8], errors: [LineError]) -> List<u8> {
   proved require every error in errors { not quotes_order_mark(error.problem) }
@@ -203,10 +203,10 @@ fn with_mark(line: [u8], errors: [LineError]) -> List<u8> {
 
   var messages = List<u8>()
   for at, error in errors {
-    invariant is_harmless(messages), if at == 0 { messages.is_empty() }
+    invariant fits_in_a_mark(messages), if at == 0 { messages.is_empty() }
 
     message = error.problem.message()
-    proof messages_stay_harmless(messages, message)
+    proof joined_messages_fit_in_a_mark(messages, message)
     if at > 0 { messages.extend("; ") }
     messages.extend(message)
   }
@@ -227,10 +227,10 @@ fn Worksheet.header(self, origin: Fingerprint) -> List<u8> {
 
   var text = List<u8>()
   first = concat(["{marker} {@status()}{gap}", origin.record()])
-  proof plain_words_are_harmless(first)
+  proof plain_words_fit_in_a_mark(first)
   add_line(edit text, first)
   for line in instructions {
-    proof plain_words_are_harmless("{marker} {line}")
+    proof plain_words_fit_in_a_mark("{marker} {line}")
     add_line(edit text, "{marker} {line}")
   }
 

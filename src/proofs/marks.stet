@@ -30,7 +30,7 @@ pub proof fn spaces_change_nothing(text: [u8]) {
   claim has_two_slots(text + "  ") == has_two_slots(text)
 }
 
-pub proof fn harmless_mark_is_found(text: [u8]) {
+pub proof fn mark_without_slots_is_found(text: [u8]) {
   claim if text.starts_with(marker) and not has_two_slots(text) { first_mark(text, 0) == 0 }
 
   if text.starts_with(marker) { slots_are_on_one_side(text, mark_end(text, 0)) }

@@ -2,13 +2,13 @@
 part of typed_text
 
 pub proof fn marked_line_reads_back(typed: [u8], shown: [u8]) {
-  require is_plain(typed), shown.starts_with(typed + gap + marker)
-  require is_harmless(shown[typed.size + gap.size..])
+  require has_nothing_to_drop(typed), shown.starts_with(typed + gap + marker)
+  require fits_in_a_mark(shown[typed.size + gap.size..])
 
-  claim needs_one_cut(shown), before_mark(shown) == typed
+  claim loses_only_its_tail(shown), before_mark(shown) == typed
 
   start = typed.size + gap.size
-  marks.harmless_mark_is_found(shown[start..])
+  marks.mark_without_slots_is_found(shown[start..])
   marks.mark_is_same_in_suffix(shown, start)
   prove every at in 0..start { not is_mark_at(shown, at) } by {
     marks.gap_keeps_connection_hidden(typed, shown, at)

@@ -8,7 +8,7 @@ proof fn shown_lines_read_back(
   count: Int,
 ) {
   require 0 <= count <= shown.size, shown.size >= header_size + typed.size
-  require every line in typed { is_plain(line) }
+  require every line in typed { has_nothing_to_drop(line) }
   require every at in 0..header_size { is_tool_line(shown[at]) }
   require every at in header_size + typed.size..shown.size { is_tool_line(shown[at]) }
   require every at, line in typed {
@@ -17,7 +17,7 @@ proof fn shown_lines_read_back(
 
   decreases count
 
-  claim is_ordinary(shown[..count])
+  claim every line in shown[..count] { loses_only_tail_and_order_marks(line) }
   claim typed_lines(shown[..count]) == typed[..min(max(count - header_size, 0), typed.size)]
 
   if count > 0 {
@@ -37,23 +37,25 @@ proof fn shown_lines_read_back(
 proof fn tool_line_reads_back(shown: [u8]) {
   require is_tool_line(shown)
 
-  claim is_ordinary_line(shown), is_all_mark(shown)
+  claim loses_only_tail_and_order_marks(shown), is_all_mark(shown)
 
-  marks.harmless_mark_is_found(shown)
+  marks.mark_without_slots_is_found(shown)
 }
 
-proof fn messages_stay_harmless(earlier: [u8], message: [u8]) {
-  claim if is_harmless(earlier) and is_harmless(message) { is_harmless(earlier + "; " + message) }
+proof fn joined_messages_fit_in_a_mark(earlier: [u8], message: [u8]) {
+  claim if fits_in_a_mark(earlier) and fits_in_a_mark(message) {
+    fits_in_a_mark(earlier + "; " + message)
+  }
 
   marks.slots_are_on_one_side(earlier + "; " + message, earlier.size)
 }
 
-proof fn plain_words_are_harmless(text: [u8]) {
+proof fn plain_words_fit_in_a_mark(text: [u8]) {
   require has_no_break(text)
   require is_ascii_without_slash(text)
     or every byte in text { byte < 128 and not '0' <= byte <= '9' }
 
-  claim is_harmless(text)
+  claim fits_in_a_mark(text)
 }
 
 proof fn joined_connection_is_found(before: [u8], joined: [u8]) {

@@ -26,7 +26,7 @@ pub fn edit_until_consistent(
     last editor.open returned closed
       and closed.status == :exited(0)
       and not is_blank_or_zeroed(closed.saved)
-      and origin.agrees_with(closed.saved)
+      and not origin.is_contradicted_by(closed.saved)
       and identical(sheet, Worksheet(closed.saved, (old sheet).inventory))
   }
 

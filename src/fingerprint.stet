@@ -15,14 +15,22 @@ const word_ends = ascii_set(" \t\r\n\u{c}#")
 const line_ends = ascii_set("\r\n")
 const digits = ascii_set("0123456789")
 
-// Older drafts have more of the hash, and no check. Since there's less of it now, deleting letters
-// can't turn a fingerprint into one of theirs.
 const hash_size = 24
 const check_size = 12
-const older_size = 32
 
-pub type Fingerprint { letters: List<u8>, older_letters: List<u8> }
-  claim are_letters(@letters, 'z')
+// Older drafts have this many letters of the hash, and no check. `hash_size` has to stay below it,
+// or deleting some check letters could leave a word that passes for one of theirs.
+const older_hash_size = 32
+
+// Without its marker, a header is told from a comment by a word of at least this many letters.
+const min_header_word_size = 24
+
+// `hash` is the whole SHA-256, as letters. A header has just the start of it.
+pub type Fingerprint { hash: List<u8> }
+  claim are_letters(@hash, 'p')
+
+// What a word in a header turns out to be.
+type Reading = this_table | another_table | altered
 
 // It depends on nothing but the table's connections, in whatever order they are.
 pub fn Fingerprint.new(current: Table) -> Fingerprint {
@@ -32,50 +40,51 @@ pub fn Fingerprint.new(current: Table) -> Fingerprint {
   }
 
   var hash = List<u8>()
-  for byte in sha256.sha256(listed)[..older_size / 2] {
-    hash.extend(['a' + byte / 16, 'a' + byte % 16])
-  }
+  for byte in sha256.sha256(listed) { hash.extend(['a' + byte / 16, 'a' + byte % 16]) }
 
-  Fingerprint { letters: with_check(hash.first_items(hash_size)), older_letters: hash }
+  Fingerprint { hash }
+}
+
+pub fn Fingerprint.record(self) -> List<u8> {
+  claim has_no_break(result), is_ascii_without_slash(result)
+
+  concat(["{marker} {label} ", with_check(@hash.first_items(hash_size))])
 }
 
 fn with_check(hash: [u8]) -> List<u8> {
   concat([hash, sha256.sha256(hash)[..check_size].map(byte => 's' + byte % 8)])
 }
 
-pub fn Fingerprint.record(self) -> List<u8> {
-  claim has_no_break(result), is_ascii_without_slash(result)
-
-  concat(["{marker} {label} ", @letters])
-}
-
-// Whether each fingerprint that a draft's header gives is this one, whole and unaltered.
-pub fn Fingerprint.matches_draft(self, draft: [u8]) -> Bool {
+// The strict test: whether each fingerprint that a draft's header gives is this one, unaltered.
+pub fn Fingerprint.is_exact_in(self, draft: [u8]) -> Bool {
   var recorded = recorded_in(draft)
 
-  // If a replacement has hit the markers, only a long run of letters tells a header from a comment.
+  // A replacement may have hit the markers.
   if recorded.is_empty() {
     recorded = words_after_label(draft).filter(word => {
-      word.size >= hash_size and word.all(byte => byte.is_letter())
+      word.size >= min_header_word_size and word.all(byte => byte.is_letter())
     })
   }
 
-  recorded.all(word => @is_written_as(word))
+  recorded.all(word => @reading_of(word) == :this_table)
 }
 
-// Whether a save has no other table's fingerprint. One that's been altered is taken to be this one,
-// which the editor was opened with.
-pub fn Fingerprint.agrees_with(self, save: [u8]) -> Bool {
-  recorded_in(save).all(word => @is_written_as(word) or not is_whole(word))
+// The lenient test: whether a save has another table's fingerprint. One that's been altered is
+// taken to be this one, which the editor was opened with.
+pub fn Fingerprint.is_contradicted_by(self, save: [u8]) -> Bool {
+  recorded_in(save).any(word => @reading_of(word) == :another_table)
 }
 
-fn Fingerprint.is_written_as(self, word: [u8]) -> Bool {
-  word == @letters or word == @older_letters
+fn Fingerprint.reading_of(self, word: [u8]) -> Reading {
+  hash = hash_in(word) else return :altered
+  if @hash.starts_with(hash) { :this_table } else { :another_table }
 }
 
-fn is_whole(word: [u8]) -> Bool {
-  word == with_check(word.first_items(hash_size))
-    or (word.size == older_size and are_letters(word, 'p'))
+// The letters of the hash that a fingerprint gives, or none if it's been altered.
+fn hash_in(word: [u8]) -> [u8]? {
+  if word.size == older_hash_size and are_letters(word, 'p') { return word }
+  hash = word.first_items(hash_size)
+  if word == with_check(hash) { hash } else { none }
 }
 
 // What the tool's text gives as fingerprints, wherever the header has been moved or joined to.

@@ -71,7 +71,7 @@ fn run(options: Options) {
         and not is_blank_or_zeroed(text)
         and last read_table returned exported
         and table_in(exported) is some(current)
-        and Fingerprint(current).matches_draft(text)
+        and Fingerprint(current).is_exact_in(text)
     }
   }
 
@@ -145,7 +145,7 @@ claim before io.write_stdout(printed) {
     and Worksheet(closed.saved, inventory).accepted is some(wanted)
     and any read_table(_) returned exported {
       table_in(exported) is some(current)
-        and Fingerprint(current).agrees_with(closed.saved)
+        and not Fingerprint(current).is_contradicted_by(closed.saved)
         and printed == commands.script(commands.plan(current, wanted))
     }
 }

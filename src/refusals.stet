@@ -33,9 +33,9 @@ pub spec fn is_blank_or_zeroed(text: [u8]) -> Bool { is_blank(text) or text.has(
 // Makes the checks in order. Each applies to all three sources, unless it names one.
 pub fn find(text: [u8], source: Source) -> Refusal? {
   claim if result is none { not is_blank_or_zeroed(text) }
-  claim if result is none and source is :draft(_, _, origin) { origin.matches_draft(text) }
+  claim if result is none and source is :draft(_, _, origin) { origin.is_exact_in(text) }
   claim if result is none and source is :save(save) {
-    save.status == :exited(0) and save.origin.agrees_with(text)
+    save.status == :exited(0) and not save.origin.is_contradicted_by(text)
   }
 
   if lines.has_nul_or_is_utf16(text) { return :nul_or_utf16 }
@@ -56,11 +56,11 @@ pub fn find(text: [u8], source: Source) -> Refusal? {
 
   // A draft may be of any age, so it has to show that it's of this TABLE. A save was opened with
   // TABLE's fingerprint, so it's only refused if it shows that it's of another.
-  if source is :draft(path, table_name, origin) and not origin.matches_draft(text) {
+  if source is :draft(path, table_name, origin) and not origin.is_exact_in(text) {
     return :draft_out_of_date(path, table_name)
   }
 
-  if source is :save(save) and not save.origin.agrees_with(text) { return :old_draft_saved }
+  if source is :save(save) and save.origin.is_contradicted_by(text) { return :old_draft_saved }
 
   if source is :save(save) and save.has_failed() { return :failed_without_edits(save.status) }
 

@@ -70,18 +70,8 @@ pub fn plan(current: Table, wanted: Table) -> List<Command> {
   // No command takes a slot that's still in use, or disconnects what isn't there.
   claim are_allowed(current.connections, result)
 
-  // A connection that's in both tables gets no command.
-  claim every command in result {
-    not (current.connections.has(command.connection) and wanted.connections.has(command.connection))
-  }
-
-  // Only what's new gets connected.
-  claim every command in result {
-    command.action == :disconnect
-      or (wanted.connections.has(command.connection)
-        and not current.connections.has(command.connection))
-  }
-
+  // Only what goes is disconnected, and only what's new is connected. So a connection that's the
+  // same in both tables gets no command.
   claim every command in result { is_called_for(current, wanted, command) }
 
   // The order is deletions, moves and additions, unless a move needs a slot that a later one frees.

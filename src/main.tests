@@ -1,69 +1,10 @@
 // These tests run the real main on a simulated machine, with a stand-in for the editor.
-import tasks
 import server/scenarios {
   CommandResult, becomes_true, read_file, read_file_bytes, run_command, start_command, write_file,
 }
-
-const node = "# node 7\n1/1 2/1  # bank\n1/2 2/2\n1/3 2/3\n"
-
-// The editor's file for `text`, when TABLE has the connections of `node`.
-fn as_shown(text: [u8]) -> List<u8> {
-  current = table_text.parse(node) catch _ { panic("the node's table is consistent") }
-  Worksheet(text).marked_text(Fingerprint(current))
-}
-
-// Each time that it's opened, this copies its file to shown-N, and replaces it with save-N if
-// there is one, or adds add-N to its end. It takes a minute if there's a file called slow-N, and
-// exits with 1 if there's one called crash-N.
-fn fake_editor(_name: Str) -> u8 {
-  {
-    file: Path = "{Env.get("APP_FILE") else panic("the editor is told its file in APP_FILE")}"
-    var round = 1
-    while io.exists("shown-{round}") { round += 1 }
-    io.save("shown-{round}", io.read(file))
-    if io.exists("slow-{round}") { _ = tasks.sleep(1m) }
-    if io.exists("save-{round}") { io.save(file, io.read("save-{round}")) }
-    if io.exists("add-{round}") { io.save(file, io.read(file) + io.read("add-{round}")) }
-    if io.exists("crash-{round}") { 1 } else { 0 }
-  } catch e {
-    panic("the fake editor failed: {e}")
-  }
-}
-
-// Runs a scene in which node.xc holds `current`, and the technician saves each of `saves` in turn.
-fn with_saves(saves: [[u8]], current: Str = node, scene: fn()) {
-  scenarios.run(
-    main,
-    autostart: false,
-    settings: ["EDITOR=fake"],
-    files: [("node.xc", current.bytes)],
-    other_programs: fake_editor,
-    () => {
-      for index, text in saves { write_file("save-{index + 1}", text) }
-      scene()
-    },
-  )
-}
-
-// What the editor showed in a round, below the header. It's none if there was no such round.
-fn shown(round: Int) -> Text? {
-  text = try read_file("shown-{round}")
-  text.lines()[4..].map(line => "{line}\n").join("")
-}
-
-// Returns the run's result without its last message, and the draft that the message names.
-fn run_leaving_draft(arguments: Str) -> (CommandResult, Text) {
-  outcome = run_command(arguments)
-  (stderr, some(draft)) = outcome.stderr.cut_text(
-    "xconnect: to go on with your edits, add --resume "
-  ) else panic("no draft was named: {outcome.stderr}")
-  (CommandResult { ..outcome, stderr }, draft.trim())
-}
-
-// What's in each of the drafts that a run's messages name, in order.
-fn named_drafts(outcome: CommandResult) -> List<List<u8>> {
-  names = outcome.stderr.lines().filter_map(line => line.cut_text(" add --resume ").1)
-  names.map(name => read_file_bytes(name) else panic("there's no draft called {name}"))
+import ./end_to_end/helpers {
+  SlotNumber, Source, as_shown, draft_names, fake_editor, model_table, named_drafts, node,
+  rewritten, run_during, run_leaving_draft, run_with, shown, with_saves,
 }
 
 test "an edit prints its commands" with scenarios {
@@ -270,22 +211,6 @@ table Ending | text: Str {
   next_line  | "\u{85}"
   line       | "\u{2028}"
   paragraph  | "\u{2029}"
-}
-
-type Source = save | draft | current
-
-// Runs the tool with `text` coming from `source`. The other side of the change is `node`.
-fn run_with(text: [u8], source: Source) -> CommandResult {
-  match source {
-    :save => write_file("save-1", text)
-    :draft => write_file("draft.xc", text)
-    :current => {
-      write_file("node.xc", text)
-      write_file("save-1", node)
-    }
-  }
-
-  run_command(if source == :draft { "node.xc --resume draft.xc" } else { "node.xc" })
 }
 
 test "the same table gets no commands, however its lines end and wherever it comes from" (
@@ -732,8 +657,9 @@ test "if the commands can't be printed, it says so and keeps the edits" with sce
     process = start_command("node.xc")
     process.close_output()
     expect process.wait_for_exit(1m) == 3
-    expect process.stderr().starts_with("xconnect: the commands are incomplete: ")
-    draft = process.stderr().words().last() else panic("the message ends with the draft")
+    stderr = process.stderr()
+    expect stderr.starts_with("xconnect: the commands are incomplete: ")
+    [draft] = draft_names(stderr) else panic("one draft is named: {stderr}")
     expect run_command("node.xc --resume {draft}").stdout
       == "disconnect 1/2 2/2\ndisconnect 1/3 2/3\n"
   })
@@ -790,16 +716,6 @@ test "of two runs that save to one name at once, only the one that saved prints"
     expect first.stdout() == "" and first.stderr().contains("--resume")
     expect read_file("new.xc") == "1/1 2/1\n1/3 2/3\n"
   })
-}
-
-// Runs the tool, and does `meanwhile` when its editor is open in `round`.
-fn run_during(round: Int, arguments: Str, meanwhile: fn()) -> CommandResult {
-  write_file("slow-{round}", "")
-  process = start_command(arguments)
-  expect becomes_true(1s, () => shown(round) is not none)
-  meanwhile()
-  exit_code = process.wait_for_exit(1h) else panic("the run ends once its editor has")
-  CommandResult { exit_code, stdout: process.stdout(), stderr: process.stderr() }
 }
 
 const has_changed = "xconnect: no commands: node.xc has changed since the editing began\n"
@@ -884,24 +800,6 @@ test "a table that's closed with no change gets no commands, however it's writte
   }
 }
 
-// Six slots on two cards, so that generated tables often want the same ones.
-type SlotNumber = Int where 0 <= it <= 5
-
-// Writes a table, leaving out each pair that would reuse a slot. It's returned with the far end of
-// each slot that's in use.
-fn model_table(pairs: [(SlotNumber, SlotNumber)]) -> (Text, Map<Text, Text>) {
-  var text = "# generated\n", far_ends = Map<Text, Text>()
-  for (a, b) in pairs {
-    (from, to) = ("{a % 2}/{a / 2}", "{b % 2}/{b / 2}")
-    if from == to or far_ends.has(from) or far_ends.has(to) { continue }
-    text.add("{from} {to}\n")
-    far_ends[from] = to
-    far_ends[to] = from
-  }
-
-  (text, far_ends)
-}
-
 // This model shares nothing with the claims, so it would show a mistake in them too.
 test "pasting the printed text into a model of the node gives the table that was typed" (
   old_pairs: List<(SlotNumber, SlotNumber)>,
@@ -929,12 +827,6 @@ test "pasting the printed text into a model of the node gives the table that was
 
     expect far_ends == new_ends
   })
-}
-
-// The same connections in the opposite order, each written the other way round, with a comment.
-fn rewritten(far_ends: Map<Text, Text>) -> Text {
-  lines = far_ends.filter_map((from, to) => if from > to { "0{from}\t{to}  # a\r\n" } else { none })
-  "\u{feff}# audited\n#>> a\n{lines.reversed().join("")}"
 }
 
 type Damage = removed | emptied | faulty | not_utf8 | unicode_break | zeroed

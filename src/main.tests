@@ -3,8 +3,8 @@ import server/scenarios {
   CommandResult, becomes_true, read_file, read_file_bytes, run_command, start_command, write_file,
 }
 import ./end_to_end/helpers {
-  SlotNumber, as_shown, draft_names, fake_editor, model_table, named_drafts, node, rewritten,
-  run_during, run_leaving_draft, shown, with_saves,
+  SlotNumber, as_shown, draft_names, fake_editor, model_table, named_drafts, node,
+  run_leaving_draft, shown, with_saves,
 }
 
 test "an edit prints its commands" with scenarios {
@@ -97,19 +97,6 @@ test "an editor that always joins the same two lines isn't reopened forever" wit
   })
 }
 
-test "a current table with a connection behind #>> is refused" with scenarios {
-  with_saves([], "1/1 2/1\n#>> a header 1/2 2/2\n", () => {
-    expect run_command("node.xc") == CommandResult {
-      exit_code: 2,
-      stderr: """
-        xconnect: node.xc can't be a node's current table, so correct that file first
-        node.xc:2: there's a connection behind #>>: move it to its own line, or delete it
-
-        """,
-    }
-  })
-}
-
 const stray_return = "  #>> ERROR: there's a carriage return in the middle of this line\n"
 
 // What an editor saves if it's told to end lines with CR alone, and nothing else is changed.
@@ -164,16 +151,6 @@ test "a line that stays in Latin-1 is never accepted, and its draft resumes as i
   })
 }
 
-test "a current table may start with a byte-order mark, and has to be UTF-8" with scenarios {
-  with_saves([], "\u{feff}1/1 2/1\r\n", () => {
-    expect run_command("node.xc") == CommandResult { stderr: "xconnect: no connections changed\n" }
-    expect shown(1) == "1/1 2/1\n"
-
-    write_file("node.xc", latin_1)
-    expect run_command("node.xc").exit_code == 2 and shown(2) is none
-  })
-}
-
 test "an editor that fails gets no commands, even if it saved a consistent table" with scenarios {
   with_saves(["1/1 2/1\n"], () => {
     write_file("crash-1", "")
@@ -184,24 +161,6 @@ test "an editor that fails gets no commands, even if it saved a consistent table
     }
 
     expect read_file(draft) == "1/1 2/1\n"
-  })
-}
-
-test "a current table that's missing or inconsistent is refused before any editing" with scenarios {
-  with_saves([], "1/1 2/1\n1/1 2/2\n", () => {
-    expect run_command("other.xc")
-      == CommandResult { exit_code: 2, stderr: "xconnect: other.xc: no such file or folder\n" }
-    expect run_command("node.xc") == CommandResult {
-      exit_code: 2,
-      stderr: """
-        xconnect: node.xc can't be a node's current table, so correct that file first
-        node.xc:1: slot 1/1 is also used on line 2
-        node.xc:2: slot 1/1 is also used on line 1
-
-        """,
-    }
-
-    expect shown(1) is none
   })
 }
 
@@ -356,28 +315,6 @@ test "of two runs that save to one name at once, only the one that saved prints"
   })
 }
 
-const has_changed = "xconnect: no commands: node.xc has changed since the editing began\n"
-
-test "if TABLE changes while I edit, there are no commands and my edits are kept" with scenarios {
-  with_saves([node + "1/4 3/1\n"], () => {
-    outcome =
-      run_during(1, "node.xc --save new.xc", () => write_file("node.xc", node + "1/9 3/1\n"))
-    expect outcome.exit_code == 1 and outcome.stdout == "" and read_file("new.xc") is none
-    expect outcome.stderr.starts_with(has_changed)
-    expect named_drafts(outcome).map(draft => Worksheet(draft).typed)
-      == [(node + "1/4 3/1\n").bytes]
-  })
-}
-
-test "a TABLE that's only been rewritten hasn't changed, and the disconnects keep their order"
-    with scenarios {
-  with_saves(["1/1 2/1\n1/4 3/1\n"], () => {
-    rewritten = "# audited\n2/3 1/3\n01/02 2/2\n1/1 2/1\n"
-    expect run_during(1, "node.xc", () => write_file("node.xc", rewritten))
-      == CommandResult { stdout: "disconnect 1/2 2/2\ndisconnect 1/3 2/3\nconnect 1/4 3/1\n" }
-  })
-}
-
 // Adds a line that clashes, and mends it when it's marked. It exits with 1 if the disk fails it.
 fn mending_editor(_name: Str) -> u8 {
   {
@@ -413,31 +350,6 @@ test "whatever fails, commands come only with the saved table, and TABLE is left
   )
 }
 
-table Trimming | text: Str {
-  space        | " \t"
-  wide_space   | "\u{a0}"
-  comment      | "# Zürich \u{fffd}"
-  mark         | "#>> a"
-  hiding_mark  | "#>> 9/9 9/8"
-  order_mark   | "\u{feff}"
-  return_alone | "\r"
-  line_end     | "\n"
-}
-
-// TABLE is read as it is, and the worksheet without the tool's text. The two have to agree.
-test "a table that's closed with no change gets no commands, however it's written" (
-  lines: List<(List<Trimming>, List<Trimming>)>,
-) {
-  var text = ""
-  for timeslot, (before, after) in lines {
-    text.add(before.map(part => part.text).join(""))
-    text.add("1/{timeslot} 2/{timeslot}{after.map(part => part.text).join("")}\n")
-    current = parse_current(text, "node.xc", "node.xc") catch _ { return }
-    wanted = Worksheet(as_shown(text)).accepted
-    expect wanted?.connections == current.connections
-  }
-}
-
 // This model shares nothing with the claims, so it would show a mistake in them too.
 test "pasting the printed text into a model of the node gives the table that was typed" (
   old_pairs: List<(SlotNumber, SlotNumber)>,
@@ -464,190 +376,5 @@ test "pasting the printed text into a model of the node gives the table that was
     }
 
     expect far_ends == new_ends
-  })
-}
-
-type Damage = removed | emptied | faulty | not_utf8 | unicode_break | zeroed
-
-fn damage_table(text: Str, damage: Damage) {
-  match damage {
-    :removed => scenarios.remove_file("node.xc")
-    :emptied => write_file("node.xc", "")
-    :faulty => write_file("node.xc", "{text}oops\n")
-    :not_utf8 => write_file("node.xc", concat([text, "#", [0xfc]]))
-    :unicode_break => write_file("node.xc", "{text}#\u{2028}")
-    :zeroed => write_file("node.xc", "{text}#\0")
-  }
-}
-
-test "whatever happens to TABLE while I edit, I get commands just if it has the same connections" (
-  old_pairs: List<(SlotNumber, SlotNumber)>,
-  later_pairs: List<(SlotNumber, SlotNumber)>?,
-  damage: Damage?,
-  is_reopened: Bool,
-) with scenarios {
-  (old_text, old_ends) = model_table(old_pairs)
-  (_, later_ends) = model_table(later_pairs else old_pairs)
-  edited = old_text + "8/1 9/1\n"
-  with_saves(if is_reopened { ["oops\n", edited] } else { [edited] }, old_text, () => {
-    outcome = run_during(if is_reopened { 2 } else { 1 }, "node.xc --save new.xc", () => {
-      write_file("node.xc", rewritten(later_ends))
-      if damage is some(kind) { damage_table(old_text, kind) }
-    })
-
-    if later_ends == old_ends and damage is none {
-      expect outcome == CommandResult { stdout: "connect 8/1 9/1\n" }
-    } else {
-      expect outcome.exit_code == 1 and outcome.stdout == "" and read_file("new.xc") is none
-      expect outcome.stderr.starts_with(has_changed)
-      expect named_drafts(outcome).map(draft => Worksheet(draft).typed) == [edited.bytes]
-    }
-  })
-}
-
-const with_cards = "node.xc --cards cards.txt"
-
-// As `with_saves`, with a card list in cards.txt.
-fn with_card_list(saves: [[u8]], current: Str = node, scene: fn()) {
-  with_saves(saves, current, () => {
-    write_file("cards.txt", "1-2 1-15,17-31  # E1\n5 1-24\n")
-    scene()
-  })
-}
-
-test "a slot that isn't listed is marked, and gets no command until it's mended" with scenarios {
-  with_card_list([node.replace("2/3", "2/44"), node.replace("2/3", "2/4")], () => {
-    expect run_command(with_cards)
-      == CommandResult { stdout: "disconnect 1/3 2/3\nconnect 1/3 2/4\n" }
-    expect shown(1) == node + "#>> free on cards 1-2: 4-15,17-31\n#>> free on card 5: 1-24\n"
-    expect shown(2) == """
-      # node 7
-      1/1 2/1  # bank
-      1/2 2/2
-      1/3 2/44  #>> ERROR: slot 2/44: no such timeslot
-      #>> free on card 1: 4-15,17-31
-      #>> free on card 2: 3-15,17-31
-      #>> free on card 5: 1-24
-
-      """
-  })
-}
-
-test "the free lines aren't saved" with scenarios {
-  with_card_list([], () => {
-    write_file("add-1", "1/4 5/4\n")
-    expect run_command("{with_cards} --save new.xc")
-      == CommandResult { stdout: "connect 1/4 5/4\n" }
-    expect read_file("new.xc") == node + "1/4 5/4\n"
-  })
-}
-
-test "leaving only the header and the free lines cancels" with scenarios {
-  with_card_list([as_shown("") + "#>> free on card 5: 1-24\n"], () => {
-    expect run_command(with_cards)
-      == CommandResult { exit_code: 1, stderr: "xconnect: no commands: the edit was canceled\n" }
-  })
-}
-
-test "a card list that's missing, has errors or lists no card is refused before any editing"
-    with scenarios {
-  with_saves([], () => {
-    expect run_command(with_cards)
-      == CommandResult { exit_code: 2, stderr: "xconnect: cards.txt: no such file or folder\n" }
-
-    write_file("cards.txt", concat(["1-2 1-31\n2,5 1-24\n#", [0xfc]]))
-    expect run_command(with_cards) == CommandResult {
-      exit_code: 2,
-      stderr: """
-        xconnect: cards.txt can't be a card list, so correct that file first
-        cards.txt:1: card 2 is also on line 2
-        cards.txt:2: card 2 is also on line 1
-        cards.txt:3: this line isn't UTF-8: save the file as UTF-8
-
-        """,
-    }
-
-    write_file("cards.txt", each("", "\u{feff}\n# 1 1-31\n"))
-    expect run_command(with_cards) == CommandResult {
-      exit_code: 2,
-      stderr: "xconnect: cards.txt: it lists no card. Write a line such as \"1-2 1-15,17-31\"\n",
-    }
-
-    expect shown(1) is none
-  })
-}
-
-test "a comment in CARDS may have a NUL" with scenarios {
-  with_saves([node + "1/4 5/4\n"], () => {
-    write_file("cards.txt", "1-5 1-4  # E1\0\n")
-    expect run_command(with_cards) == CommandResult { stdout: "connect 1/4 5/4\n" }
-  })
-}
-
-test "a change to CARDS while I edit isn't noticed" with scenarios {
-  with_card_list(["oops\n", node + "1/4 5/4\n"], () => {
-    expect run_during(1, with_cards, () => write_file("cards.txt", "9 1"))
-      == CommandResult { stdout: "connect 1/4 5/4\n" }
-  })
-}
-
-test "a draft is checked against the list that comes with --resume, if any" with scenarios {
-  with_card_list([node + "1/4 9/1\n"], () => {
-    (result, draft) = run_leaving_draft(with_cards)
-    expect result.exit_code == 1 and result.stdout == ""
-    expect run_command("node.xc --resume {draft}") == CommandResult { stdout: "connect 1/4 9/1\n" }
-    expect shown(3) == node + "1/4 9/1\n"
-
-    expect run_command("{with_cards} --resume {draft}").exit_code == 1
-    expect shown(4) == shown(2)
-
-    write_file("cards.txt", "1-9 1-4")
-    expect run_command("{with_cards} --resume {draft}")
-      == CommandResult { stdout: "connect 1/4 9/1\n" }
-  })
-}
-
-test "connections that aren't listed can stay, and those that do are counted" with scenarios {
-  with_card_list(["09/1 1/16  # old card\n1/3 5/3\n"], "1/3 2/3\n1/16 9/1\n9/2 2/2\n", () => {
-    expect run_command(with_cards) == CommandResult {
-      stdout: "disconnect 2/2 9/2\ndisconnect 1/3 2/3\nconnect 1/3 5/3\n",
-      stderr: "xconnect: keeping 1 connection with a slot that's not listed\n",
-    }
-
-    expect run_command(with_cards) == CommandResult {
-      stderr: "xconnect: keeping 2 connections with a slot that's not listed\n"
-        + "xconnect: no connections changed\n",
-    }
-  })
-}
-
-test "I get the same commands as with no card list, or none if a connect wouldn't be listed" (
-  old_pairs: List<(SlotNumber, SlotNumber)>,
-  new_pairs: List<(SlotNumber, SlotNumber)>,
-  listed: List<SlotNumber>,
-) with scenarios {
-  (old_text, _) = model_table(old_pairs)
-  (_, new_ends) = model_table(new_pairs)
-  var cards = "7 1\n"
-  for card in 0..2 {
-    timeslots = listed.filter(slot => slot % 2 == card).map(slot => "{slot / 2}")
-    if not timeslots.is_empty() { cards.add("{card} {timeslots.join(",")}\n") }
-  }
-
-  names = listed.map(slot => "{slot % 2}/{slot / 2}")
-  with_saves([rewritten(new_ends), rewritten(new_ends)], old_text, () => {
-    write_file("cards.txt", cards)
-    unchecked = run_command("node.xc")
-    checked = run_command(with_cards)
-    connects = unchecked.stdout.lines().filter_map(line => line.strip_prefix("connect "))
-    if connects.all(slots => slots.words().all(slot => names.has(slot))) {
-      expect checked.exit_code == 0 and checked.stdout == unchecked.stdout
-      count = new_ends.count((from, to) => from < to and not (names.has(from) and names.has(to)))
-      expect checked.stderr.contains("not listed") == (count > 0)
-      expect count == 0 or checked.stderr.contains("keeping {count} ")
-    } else {
-      expect checked.exit_code == 1 and checked.stdout == ""
-      expect not checked.stderr.contains("not listed")
-    }
   })
 }

@@ -36,8 +36,8 @@
   has one is kept as a draft even if it's otherwise blank, or the editor failed.
 - A file is blank if only white space is left once the tool's text is dropped, and a blank file is
   never kept as a draft. A save that has just a comment isn't blank, and disconnects everything.
-- Unicode's own line breaks (U+0085, U+2028 and U+2029) are refused, even in a comment. A save that
-  has one is kept as a draft and isn't reopened. TABLE or a draft is refused until they're changed.
+- Unicode's own line breaks are U+0085, U+2028 and U+2029, and count even in a comment. A save that
+  has one is kept as a draft and isn't reopened.
 - TABLE is read again even if I changed nothing. It isn't if it's a pipe, a socket or a terminal, or
   is named `/dev/stdin`, `/dev/fd/0` or `/proc/self/fd/0`. A file that has since been removed, or
   replaced by a pipe, has changed.

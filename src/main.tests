@@ -15,6 +15,27 @@ test "an edit prints its commands" with scenarios {
   })
 }
 
+test "README.md's example runs as shown" with scenarios {
+  saves = ["1/1 2/1  # bank\n1/2 2/3\n1/3 2/3\n", "1/1 2/1  # bank\n1/2 2/3\n1/3 2/2\n"]
+  with_saves([saves[0], saves[1]], "1/1 2/1  # bank\n1/2 2/2\n1/3 2/3\n", () => {
+    expect run_command("node.xc --save new.xc --editor vi") == CommandResult {
+      stdout: "disconnect 1/2 2/2\ndisconnect 1/3 2/3\nconnect 1/3 2/2\nconnect 1/2 2/3\n",
+    }
+
+    expect read_file("new.xc") == saves[1]
+    expect read_file("shown-2") == """
+      #>> NOT ACCEPTED: 2 errors, starting on line 6. To give up, quit with no change.  #>> Started from table egplicfaomkhjnfnllpmmfamvtwyyuzttyyv
+      #>> Write one connection on each line, as two slots: CARD/TIMESLOT CARD/TIMESLOT
+      #>> Save and quit to check the table. To cancel, delete everything and save.
+      #>> # starts a comment, which is kept. Text after #>> is the tool's, and isn't.
+      1/1 2/1  # bank
+      1/2 2/3  #>> ERROR: slot 2/3 is also used on line 7
+      1/3 2/3  #>> ERROR: slot 2/3 is also used on line 6
+
+      """
+  })
+}
+
 test "closing the editor with no change prints no commands" with scenarios {
   with_saves([], () => {
     expect run_command("node.xc") == CommandResult { stderr: "xconnect: no connections changed\n" }
